@@ -1,0 +1,19 @@
+// Plain engines for the tests, with numbers that are easy to work with by hand.
+import ./engine { Angle, Cylinder, Engine, Side }
+import ./gearbox { Gearbox }
+
+// Its cylinders are on the left and the right by turns.
+pub fn firing_at(angles: [Angle]) -> Engine {
+  Engine {
+    name: "Test",
+    cylinders: List.filled_by(angles.size, at => Cylinder {
+      angle: angles[at],
+      header: 60,
+      side: Side.all[at % 2],
+    }),
+    left_tailpipe: 150,
+    right_tailpipe: 170,
+    muffler: 20,
+    gearbox: Gearbox([120, 80, 60, 50], 6000),
+  }
+}
