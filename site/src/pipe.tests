@@ -1,0 +1,31 @@
+fn after_one_pulse(length: Length, samples: Int) -> List<F64> {
+  var pipe = Pipe(length), heard = List<F64>()
+  for sample in 0..samples {
+    pipe.blow(if sample == 0 { 1.0 } else { 0.0 })
+    heard.push(pipe.outlet())
+  }
+
+  heard
+}
+
+test "a pulse comes out after one length, and upside down after three" {
+  length = each(20, 85, 300)
+  heard = after_one_pulse(length, 3 * length + 1)
+  expect heard[length] == 0.375 and heard[3 * length] < 0.0
+  expect heard.count(pressure => pressure != 0.0) == 2
+}
+
+test "the echoes die away" (length: Length) {
+  expect after_one_pulse(length, 10_000)[9000..].all(pressure => pressure.abs() < 0.0001)
+}
+
+test "a pipe that's blown in step with its echoes rings loudly, but levels off" {
+  var pipe = Pipe(100), loudest = 0.0
+  for sample in 0..50_000 {
+    pipe.blow(if sample / 200 % 2 == 0 { 1.0 } else { -1.0 })
+    loudest = max(loudest, pipe.outlet())
+  }
+
+  // The echoes add up to 0.375 / (1 - 0.6).
+  expect loudest.is_near(0.9375, 0.0001)
+}
