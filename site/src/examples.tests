@@ -17,3 +17,15 @@ pub fn firing_at(angles: [Angle]) -> Engine {
     gearbox: Gearbox([120, 80, 60, 50], 6000),
   }
 }
+
+// Its one gear holds it at 3,000 rpm and 25 m/s from well before it reaches the listener. Its
+// twelve cylinders then fire 300 times a second, all into the same tailpipe.
+pub fn cruiser() -> Engine {
+  Engine {
+    ..firing_at([0]),
+    cylinders: List.filled_by(12, at => Cylinder { angle: at * 60, header: 40, side: :right }),
+    right_tailpipe: 36,
+    muffler: 100,
+    gearbox: Gearbox([40], 3000),
+  }
+}

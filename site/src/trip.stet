@@ -1,0 +1,57 @@
+// One trip past the listener, and the time that its sound takes to cross the air.
+import ./driver { Car, car_at, drive, run_seconds, shift_times }
+import ./engine { Engine }
+
+// In meters a second.
+pub const speed_of_sound = 343.0
+
+// The listener stands wherever the car will be at this time, so slow engines get there too.
+pub const passing_time = 8.0
+pub const end_time = F64(run_seconds)
+
+pub const nearest_listener = 4
+pub const farthest_listener = 60
+
+// How many meters from the road the listener stands.
+pub type Setback = Int where nearest_listener <= it <= farthest_listener
+
+// A place in meters: along the road from the start line, and to one side of it.
+pub data Spot { along: F64, aside: F64 }
+
+pub data Trip { cars: List<Car>, listener: Spot }
+
+pub fn Trip.new(engine: Engine, setback: Setback) -> Trip {
+  cars = drive(engine)
+  listener = Spot { along: car_at(cars, passing_time).position, aside: F64(setback) }
+  Trip { cars, listener }
+}
+
+pub fn Trip.car(self, time: F64) -> Car { car_at(@cars, time) }
+
+pub fn Trip.shift_times(self) -> List<F64> { shift_times(@cars) }
+
+pub fn Trip.distance(self, spot: Spot, time: F64) -> F64 {
+  (@car(time).position - spot.along).hypot(spot.aside)
+}
+
+// When the sound that reaches a spot at `time` left the car. That depends on where the car was,
+// which depends on when it left. The car is much slower than sound, so each guess leaves less than
+// a third of the last one's error.
+pub fn Trip.sent_time(self, spot: Spot, time: F64) -> F64 {
+  var sent = time
+  for _ in 0..16 { sent = time - @distance(spot, sent) / speed_of_sound }
+  sent
+}
+
+// What the listener hears at one instant: the car as it was `delay` seconds ago, with its pitch
+// multiplied by `pitch_ratio`.
+pub data Heard { car: Car, delay: F64, pitch_ratio: F64 }
+
+pub fn Trip.heard(self, time: F64) -> Heard {
+  sent = @sent_time(@listener, time)
+  car = @car(sent)
+  closing_speed = car.speed * (@listener.along - car.position) / @distance(@listener, sent)
+  Heard { car, delay: time - sent, pitch_ratio: speed_of_sound / (speed_of_sound - closing_speed) }
+}
+
+pub fn Heard.semitones(self) -> F64 { 12.0 * @pitch_ratio.log2() }
