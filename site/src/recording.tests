@@ -1,0 +1,65 @@
+import math { tau }
+import ./examples { cruiser, firing_at }
+import ./gearbox { Gearbox }
+
+fn second(levels: [Level], start: Int) -> [Level] {
+  levels[start * sample_rate..(start + 1) * sample_rate]
+}
+
+fn strength_at(levels: [Level], hertz: Int) -> F64 {
+  var real = 0.0, imaginary = 0.0
+  for at in 0..levels.size by 10 {
+    phase = tau * F64(hertz) * seconds_at(at)
+    real += F64(levels[at]) * phase.cos()
+    imaginary += F64(levels[at]) * phase.sin()
+  }
+
+  real.hypot(imaginary)
+}
+
+fn strongest_note(levels: [Level]) -> Int? {
+  List.filled_by(200, at => 200 + at).max_by(hertz => strength_at(levels, hertz))
+}
+
+fn volume(levels: [Level]) -> Int { levels.sum(level => Int(level).abs()) / levels.size }
+
+test "a 300 Hz engine at 25 m/s is heard at 324 Hz as it comes, and 280 Hz as it goes" {
+  recording = record(cruiser(), 4)
+  expect strongest_note(second(recording.left, 5)) == 324
+  expect strongest_note(second(recording.right, 11)) == 280
+}
+
+test "nothing is heard until the first sound has crossed the air" {
+  trip = Trip(cruiser(), 30)
+  travel = trip.listener.along.hypot(30.0) / 343.0
+  first = record(cruiser(), 30).left.find_where(level => level != 0) else panic("It's silent.")
+
+  // The pipes add 76 samples, which is under 2 ms.
+  expect travel < seconds_at(first) < travel + 0.002
+}
+
+test "the car comes from the left, is loudest as it passes, and fades away on the right" {
+  Recording { left, right } = record(cruiser(), 8)
+  expect volume(second(left, 5)) > 2 * volume(second(right, 5))
+  expect volume(second(right, 11)) > 2 * volume(second(left, 11))
+  expect volume(second(left, 7)) > volume(second(left, 5))
+  expect volume(second(right, 8)) > volume(second(right, 11))
+  expect right.size == 13 * 44_100 and right.last() == 0
+}
+
+test "the fiercest and the faintest engines are both plain to hear, and clear of the ceiling" {
+  // All twelve fire at once, 150 times a second, into pipes that ring at that note.
+  var fierce = Engine {
+    ..cruiser(),
+    right_tailpipe: 73,
+    muffler: 0,
+    gearbox: Gearbox([240], 18_000),
+  }
+
+  for edit cylinder in fierce.cylinders { (cylinder.angle, cylinder.header) = (0, 73) }
+  faint = Engine { ..firing_at([0]), muffler: 100, gearbox: Gearbox([20], 3000) }
+
+  recording = record(each(fierce, faint), each(4, 60))
+  most = (recording.left + recording.right).map(level => Int(level).abs()).max() else 0
+  expect 10_000 < most < 13_000
+}
