@@ -1,0 +1,39 @@
+// Writes a recording as a WAV file of 16-bit stereo.
+import ./crank { sample_rate }
+import ./recording { Recording }
+
+const channels = 2
+const bytes_per_frame = 2 * channels
+const plain_samples = 1
+
+pub fn encode(recording: Recording) -> List<u8> {
+  chunk("RIFF", concat(["WAVE", chunk("fmt ", format()), chunk("data", frames(recording))]))
+}
+
+fn chunk(name: Str, body: [u8]) -> List<u8> {
+  var bytes: List<u8> = name.bytes
+  bytes.put_le32(u32(body.size))
+  bytes.extend(body)
+  bytes
+}
+
+fn format() -> List<u8> {
+  var bytes = List<u8>()
+  bytes.put_le16(plain_samples)
+  bytes.put_le16(channels)
+  bytes.put_le32(sample_rate)
+  bytes.put_le32(sample_rate * bytes_per_frame)
+  bytes.put_le16(bytes_per_frame)
+  bytes.put_le16(8 * bytes_per_frame / channels)
+  bytes
+}
+
+fn frames(recording: Recording) -> List<u8> {
+  var bytes = List<u8>()
+  for at, left in recording.left {
+    bytes.put_le16(u16.wrap(left))
+    bytes.put_le16(u16.wrap(recording.right[at]))
+  }
+
+  bytes
+}
