@@ -17,8 +17,9 @@ const block_size = 63
 const half_head_meters = 0.09
 const wall_meters = 14.0
 
-// The loudest moment is brought to this before the limiter, which then rounds it off a little.
-const peak = 1.1
+// The loudest moment is brought to this before the limiter, which rounds it off to 87% of the
+// ceiling.
+const peak = 1.8
 const fade_in_samples = sample_rate / 20
 const fade_out_samples = sample_rate
 

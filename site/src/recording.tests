@@ -61,5 +61,5 @@ test "the fiercest and the faintest engines are both plain to hear, and clear of
 
   recording = record(each(fierce, faint), each(4, 60))
   most = (recording.left + recording.right).map(level => Int(level).abs()).max() else 0
-  expect 10_000 < most < 13_000
+  expect most == 14_322
 }
