@@ -1,0 +1,21 @@
+.shelf {
+  display: flex;
+  flex-wrap: wrap;
+  align-items: center;
+  gap: 0.4rem;
+}
+
+button {
+  flex: none;
+  border-color: var(--border);
+  border-radius: 2rem;
+  padding-inline: 0.85rem;
+  background: var(--card);
+}
+
+button:hover { border-color: var(--gold) }
+
+button[aria-pressed="true"] {
+  background: var(--foreground);
+  color: var(--background);
+}
