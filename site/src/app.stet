@@ -1,8 +1,8 @@
 // A page on which to invent an engine, and hear it race past.
-import ./driver { Car }
-import ./views/roadside { Roadside }
+import widgets/toasts
+import ./views/controls { Controls }
 import ./views/shelf { Shelf }
-import ./workshop
+import ./views/stage { Stage }
 
 view Page() {
   <main class="dark">
@@ -11,6 +11,8 @@ view Page() {
       <p>"Invent an engine, shut your eyes, and hear it race past."</p>
     </header>
     <Shelf/>
-    <Roadside engine={workshop.engine} car={Car { rpm: 900 }} time={0.0} listener_along={100.0}/>
+    <Stage/>
+    <Controls/>
+    <toasts.ToastList/>
   </main>
 }

@@ -1,0 +1,52 @@
+import test_tabs { BrowserTab, css, wait }
+import ./examples { cruiser, firing_at }
+import ./visits { open_with }
+
+with test_tabs
+
+fn dashboard(tab: BrowserTab) -> List<Text> { tab.texts(css(".dashboard dd")) }
+
+test "the car drives past, and is then back on the start line" {
+  tab = open_with(cruiser())
+  expect dashboard(tab) == ["650 rpm", "1 of 1", "0 km/h"]
+  tab.click("Drive past")
+  wait(12s)
+  expect dashboard(tab) == ["3,000 rpm", "1 of 1", "90 km/h"]
+  wait(2s)
+  expect dashboard(tab) == ["650 rpm", "1 of 1", "0 km/h"] and tab.is_visible("Drive past")
+}
+
+test "a pause holds the car, and it carries on from there" {
+  // This one takes second gear after 3.76 s.
+  tab = open_with(firing_at([0, 360]))
+  tab.click("Drive past")
+  wait(3s)
+  tab.click("Pause")
+  paused = dashboard(tab)
+  wait(5s)
+  expect dashboard(tab) == paused and paused[1] == "1 of 4"
+  tab.click("Drive past")
+  wait(2s)
+  expect dashboard(tab)[1] == "2 of 4"
+}
+
+test "another engine takes over in the middle of a drive" {
+  tab = open_with(cruiser())
+  tab.click("Drive past")
+  wait(8s)
+  tab.click("V12")
+  wait(1s)
+  expect dashboard(tab)[1] == "4 of 6" and tab.is_visible("Pause")
+  wait(5s)
+  expect tab.is_visible("Drive past")
+}
+
+test "leaving the tab pauses the drive" {
+  tab = open_with(cruiser())
+  tab.click("Drive past")
+  wait(7s)
+  tab.hide()
+  wait(20s)
+  tab.show()
+  expect dashboard(tab)[2] == "90 km/h" and tab.is_visible("Drive past")
+}

@@ -1,0 +1,62 @@
+// The page's one way to make a sound. It plays a single source at a time, so two can't add up to
+// more than the ceiling.
+import browser
+import ./crank { sample_rate }
+import ./level { for_speaker }
+import ./recording { Recording }
+
+// Starting and stopping over a few milliseconds avoids a click.
+const fade_seconds = 0.015
+
+var audio: AudioContext? = none
+var fader: GainNode? = none
+
+// A browser allows sound only after a click or a key press, so call this in a handler. It returns
+// false if the browser has no sound.
+pub fn wake() -> Bool {
+  if @audio is none and window.supports("AudioContext") {
+    @audio = AudioContext(sample_rate: sample_rate)
+  }
+
+  resume(@audio else return false)
+  true
+}
+
+action resume(context: AudioContext) {
+  restart if running
+
+  await context.resume()
+}
+
+// The seconds between a sound's being played and its being heard, which Bluetooth makes long.
+pub fn latency() -> F64 {
+  if @audio is some(context) and context.supports("outputLatency") {
+    context.output_latency
+  } else {
+    0.0
+  }
+}
+
+pub fn play(recording: Recording, from_seconds: F64) {
+  context = @audio else return
+  buffer = context.create_buffer(2, recording.left.size, sample_rate)
+  buffer.copy_to_channel(recording.left.map(for_speaker), 0)
+  buffer.copy_to_channel(recording.right.map(for_speaker), 1)
+  source = AudioBufferSourceNode(context, buffer: buffer)
+  plug_in(context, source)
+  source.start(0, from_seconds)
+}
+
+pub fn hush() {
+  (some(context), some(playing)) = (@audio, @fader) else return
+  playing.gain.set_target_at_time(0, context.current_time, fade_seconds)
+}
+
+fn plug_in(context: AudioContext, source: AudioNode) {
+  if @fader is some(previous) { previous.disconnect() }
+  next = GainNode(context, gain: 0)
+  next.gain.set_target_at_time(1, context.current_time, fade_seconds)
+  source.connect(next)
+  next.connect(context.destination)
+  @fader = next
+}

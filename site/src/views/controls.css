@@ -1,0 +1,16 @@
+.controls {
+  position: sticky;
+  top: 0;
+  z-index: 2;
+  display: flex;
+  flex-wrap: wrap;
+  align-items: center;
+  gap: 0.5rem 0.75rem;
+  margin-block: -0.5rem;
+  padding-block: 0.6rem;
+  background: var(--background);
+}
+
+button { min-width: 10.5rem; height: 2.75rem; font-size: 1rem; font-weight: 600 }
+.primary { background: var(--orange); color: var(--background) }
+.primary:hover { background: var(--gold) }
