@@ -16,3 +16,13 @@ dd { margin: 0; font-size: clamp(1rem, 1.7vw, 1.3rem); font-weight: 600; font-va
 /* The bar is full when it's time to shift. */
 .revs { width: 6em; box-shadow: inset 0 -3px #fff3 }
 .revs span { display: block; height: 3px; background: var(--gold) }
+
+.listener { display: flex; flex-direction: column }
+.setback { --amount-width: 2.5rem; padding: 0.3rem 1.1rem 0.7rem }
+
+.key { display: flex; justify-content: center; gap: 1rem; margin: 0; font-size: 0.75rem }
+.key :last-child { color: var(--gold) }
+
+@media (min-width: 56rem) {
+  .stage { grid-template-columns: minmax(0, 1fr) 22rem }
+}

@@ -1,7 +1,10 @@
 // The trip as it happens.
 import ../player
+import ../trip { farthest_listener, nearest_listener }
 import ../words
 import ../workshop
+import ./fields { Slider }
+import ./overhead { Overhead }
 import ./roadside { Roadside }
 
 pub view Stage() {
@@ -15,6 +18,7 @@ pub view Stage() {
       />
       <Dashboard/>
     </div>
+    <Listener/>
   </section>
 }
 
@@ -32,4 +36,27 @@ view Dashboard() {
     </div>
     <div><dt>"Speed"</dt><dd>{words.kilometers_per_hour(player.car.speed)}</dd></div>
   </dl>
+}
+
+view Listener() {
+  live heard = player.trip.heard(player.time)
+
+  <div class="listener">
+    <dl class="readings hearing">
+      <div><dt>"You hear it"</dt><dd>"{@heard.delay.to_fixed(2)} s late"</dd></div>
+      <div><dt>"Shifted by"</dt><dd>"{words.signed(@heard.semitones())} semitones"</dd></div>
+    </dl>
+    <Overhead trip={player.trip} time={player.time}/>
+    <p class="key"><span>"● where it is"</span><span>"○ where you hear it"</span></p>
+    <div class="setback">
+      <Slider
+        label="From the road"
+        amount={player.setback}
+        shown="{player.setback} m"
+        low={nearest_listener}
+        high={farthest_listener}
+        on.slide={player.stand_back(value)}
+      />
+    </div>
+  </div>
 }

@@ -1,0 +1,12 @@
+.slider {
+  display: grid;
+  grid-template-columns: var(--label-width, 6rem) minmax(0, 1fr) var(--amount-width, 3.6rem);
+  align-items: center;
+  gap: 0.6rem;
+  margin: 0;
+  font-weight: 400;
+  white-space: nowrap;
+}
+
+.slider input { width: 100%; height: 1.5rem; margin: 0; accent-color: var(--side, var(--gold)) }
+.slider b { font-variant-numeric: tabular-nums; text-align: end }

@@ -1,0 +1,29 @@
+import test_tabs { BrowserTab, css, wait }
+import ../examples { cruiser }
+import ../visits { open_with }
+
+with test_tabs
+
+fn across(tab: BrowserTab, dot: Str) -> Int {
+  tab.attribute(css(".overhead .{dot}"), "cx")?.to_int() else panic("The dot has no place.")
+}
+
+test "standing back lengthens the delay" {
+  // The cruiser starts 127 m up the road. That's 0.37 s away, or 0.41 s from 60 m back.
+  tab = open_with(cruiser())
+  expect tab.texts(css(".hearing dd")) == ["0.37 s late", "0.0 semitones"]
+  tab.type("From the road", "60")
+  expect tab.texts(css(".hearing dd"))[0] == "0.41 s late"
+  expect tab.attribute(css(".you"), "cy") == "151"
+}
+
+test "the car is heard behind where it is, sharp as it comes and flat as it goes" {
+  tab = open_with(cruiser())
+  tab.click("Drive past")
+  wait(6s)
+  expect across(tab, "heard") < across(tab, "car") < across(tab, "you")
+  expect tab.texts(css(".hearing dd"))[1] == "+1.3 semitones"
+  wait(6s)
+  expect across(tab, "you") < across(tab, "heard") < across(tab, "car")
+  expect tab.texts(css(".hearing dd"))[1] == "−1.2 semitones"
+}
