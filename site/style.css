@@ -26,3 +26,16 @@
   width: 100%;
   user-select: none;
 }
+
+.panel {
+  display: flex;
+  flex-direction: column;
+  gap: 0.75rem;
+  padding: 0.9rem 1.1rem 1rem;
+  border-radius: 1rem;
+  background: var(--card);
+}
+
+.panel > header { display: flex; flex-wrap: wrap; align-items: center; justify-content: space-between; gap: 0.4rem 1rem }
+.panel > header p { flex: 1 1 18rem; margin: 0; color: var(--muted-foreground) }
+.panel h2 { margin: 0; font-family: var(--font-heading); font-size: 1.4rem; font-style: italic; letter-spacing: 0 }

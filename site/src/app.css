@@ -14,5 +14,6 @@ header {
   gap: 0.25rem 1.25rem;
 }
 
+h1, p { margin: 0 }
 h1 { font-size: clamp(1.9rem, 4vw, 2.5rem); font-style: italic; line-height: 1.1 }
 p { color: var(--muted-foreground) }

@@ -3,6 +3,7 @@ import widgets/toasts
 import ./views/controls { Controls }
 import ./views/shelf { Shelf }
 import ./views/stage { Stage }
+import ./views/tape { Tape }
 
 view Page() {
   <main class="dark">
@@ -13,6 +14,7 @@ view Page() {
     <Shelf/>
     <Stage/>
     <Controls/>
+    <Tape/>
     <toasts.ToastList/>
   </main>
 }

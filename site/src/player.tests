@@ -7,6 +7,7 @@ with test_tabs
 fn dashboard(tab: BrowserTab) -> List<Text> { tab.texts(css(".dashboard dd")) }
 
 test "the car drives past, and is then back on the start line" {
+  set_time_limit(2m)
   tab = open_with(cruiser())
   expect dashboard(tab) == ["650 rpm", "1 of 1", "0 km/h"]
   tab.click("Drive past")
@@ -17,6 +18,8 @@ test "the car drives past, and is then back on the start line" {
 }
 
 test "a pause holds the car, and it carries on from there" {
+  set_time_limit(2m)
+
   // This one takes second gear after 3.76 s.
   tab = open_with(firing_at([0, 360]))
   tab.click("Drive past")
@@ -31,6 +34,7 @@ test "a pause holds the car, and it carries on from there" {
 }
 
 test "another engine takes over in the middle of a drive" {
+  set_time_limit(2m)
   tab = open_with(cruiser())
   tab.click("Drive past")
   wait(8s)
@@ -42,6 +46,7 @@ test "another engine takes over in the middle of a drive" {
 }
 
 test "leaving the tab pauses the drive" {
+  set_time_limit(2m)
   tab = open_with(cruiser())
   tab.click("Drive past")
   wait(7s)

@@ -5,7 +5,8 @@ import ./crank { sample_rate }
 import ./driver { run_seconds }
 import ./engine { Engine }
 import ./filters { LowPass }
-import ./level { Level, limit }
+import ./level { Level, ceiling, limit }
+import ./plot { peak }
 import ./trip { Setback, Spot, Trip }
 import ./voice { Voice }
 
@@ -19,7 +20,7 @@ const wall_meters = 14.0
 
 // The loudest moment is brought to this before the limiter, which rounds it off to 87% of the
 // ceiling.
-const peak = 1.8
+const loudest = 1.8
 const fade_in_samples = sample_rate / 20
 const fade_out_samples = sample_rate
 
@@ -29,8 +30,16 @@ pub fn record(engine: Engine, setback: Setback) -> Recording {
   trip = Trip(engine, setback)
   source = sound_at_car(engine, trip)
   (left, right) = (sound_at_ear(source, trip, -1.0), sound_at_ear(source, trip, 1.0))
-  gain = peak / max(loudest(left), loudest(right))
+  gain = loudest / max(peak(left), peak(right))
   Recording { left: to_levels(left, gain), right: to_levels(right, gain) }
+}
+
+// The loudest level in each of so many equal parts of a channel, as a share of the ceiling.
+pub fn outline(levels: [Level], parts: Int) -> List<F64> {
+  List.filled_by(parts, part => {
+    stretch = levels[part * levels.size / parts..(part + 1) * levels.size / parts]
+    peak(stretch.map(level => F64(level))) / F64(ceiling)
+  })
 }
 
 fn seconds_at(sample: Int) -> F64 { F64(sample) / F64(sample_rate) }
@@ -97,12 +106,6 @@ fn read_between(sound: [F64], place: F64) -> F64 {
   (a, b, c, d) = (sound[at - 1], sound[at], sound[at + 1], sound[at + 2])
   t = place - F64(at)
   b + 0.5 * t * (c - a + t * (2.0 * a - 5.0 * b + 4.0 * c - d + t * (3.0 * (b - c) + d - a)))
-}
-
-fn loudest(sound: [F64]) -> F64 {
-  var most = 0.0
-  for value in sound { most = max(most, value.abs()) }
-  most
 }
 
 fn to_levels(sound: [F64], gain: F64) -> List<Level> {

@@ -63,3 +63,5 @@ test "the fiercest and the faintest engines are both plain to hear, and clear of
   most = (recording.left + recording.right).map(level => Int(level).abs()).max() else 0
   expect most == 14_322
 }
+
+expect outline([0, 4096, -8192, 100, 0, 0], 3) == [0.25, 0.5, 0.0]

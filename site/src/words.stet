@@ -11,3 +11,12 @@ pub fn signed(value: F64) -> Text {
 
 expect kilometers_per_hour(25.0) == "90 km/h"
 expect [1.26, -1.26, -0.01].map(signed) == ["+1.3", "−1.3", "0.0"]
+
+pub fn title(name: Str) -> Text {
+  if name.is_blank() { "Nameless engine" } else { name.trim() }
+}
+
+// A browser takes out whatever else a file's name can't hold.
+pub fn file_stem(name: Str) -> Text { title(name).lower_ascii().replace(" ", "-") }
+
+expect file_stem(" Red Tenor ") == "red-tenor" and file_stem(" ") == "nameless-engine"

@@ -10,3 +10,4 @@
 
 .slider input { width: 100%; height: 1.5rem; margin: 0; accent-color: var(--side, var(--gold)) }
 .slider b { font-variant-numeric: tabular-nums; text-align: end }
+.slider > * { grid-area: auto }

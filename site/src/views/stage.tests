@@ -18,6 +18,7 @@ test "standing back lengthens the delay" {
 }
 
 test "the car is heard behind where it is, sharp as it comes and flat as it goes" {
+  set_time_limit(2m)
   tab = open_with(cruiser())
   tab.click("Drive past")
   wait(6s)

@@ -1,0 +1,70 @@
+import test_tabs { BrowserTab, css, wait }
+import ../classics { Classic }
+import ../examples { cruiser, firing_at }
+import ../recording { record }
+import ../visits { open_with }
+
+with test_tabs
+
+// How far above the bottom of the tape a line is, at a whole second.
+fn height_at(tab: BrowserTab, line: Str, second: Int) -> F64? {
+  path = try tab.attribute(css(line), "d")
+  after = try path.cut_text("L{second * 100} ").1
+  100.0 - try after.cut('L').0.to_float()
+}
+
+test "the tape says and shows how far the pitch falls" {
+  tab = open_with(cruiser())
+  expect tab.texts(css(".summary")) == [
+    "It passes at 90 km/h in gear 1, up to 1.3 semitones sharp as it comes and 1.2 flat as it goes.",
+  ]
+
+  // The highest pitch is drawn at 80. The driver's is 318/343 of it, and the last is 318/368.
+  expect height_at(tab, ".at-ear", 5)?.round() == 80.0
+  expect height_at(tab, ".in-car", 5)?.round() == 74.0
+  expect height_at(tab, ".in-car", 12)?.round() == 74.0
+  expect height_at(tab, ".at-ear", 12)?.round() == 69.0
+}
+
+test "a gear change is marked where the dashboard shows it" {
+  tab = open_with(firing_at([0, 360]))
+  expect tab.texts(css(".shift")) == ["2", "3", "4"]
+  expect tab.attribute(css(".shift", text: "2"), "style") == "left: 29%;"
+  tab.type("Time", "37")
+  expect tab.texts(css(".dashboard dd"))[1] == "1 of 4"
+  tab.type("Time", "38")
+  expect tab.texts(css(".dashboard dd"))[1] == "2 of 4"
+}
+
+test "the car is level with the listener where the tape says that it passes" {
+  tab = open_with(cruiser())
+  tab.type("Time", "80")
+  expect tab.attribute(css(".playhead"), "style") == tab.attribute(css(".passing"), "style")
+  expect tab.attribute(css(".car"), "cx") == tab.attribute(css(".you"), "cx")
+  expect tab.attribute(css(".roadside .listener"), "transform") == "translate(450 320)"
+}
+
+test "moving along the tape during a drive carries on from there" {
+  set_time_limit(2m)
+  tab = open_with(cruiser())
+  tab.click("Drive past")
+  wait(1s)
+  tab.type("Time", "110")
+  wait(1s)
+  expect tab.is_visible("Pause")
+  wait(2s)
+  expect tab.is_visible("Drive past") and tab.value("Time") == "0"
+}
+
+test "a recording that's saved straight after a change is of the new engine and place" {
+  set_time_limit(2m)
+  tab = open_with(cruiser())
+  wait(1s)
+  tab.click("V-twin")
+  tab.type("From the road", "25")
+  tab.click("Save recording")
+  wait(1s)
+  expect tab.downloads().map(file => file.name) == ["potato-potato.wav"]
+  is_same = tab.downloads()[0].body == wav.encode(record(Classic.v_twin.engine(), 25))
+  expect is_same
+}
