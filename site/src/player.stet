@@ -1,13 +1,15 @@
 // What's being heard, and the recording of the engine that's in the workshop.
 import worker
 import widgets/toasts
-import ./engine { Engine }
+import ./bench { Bench, spin }
+import ./driver { Car }
+import ./engine { Engine, Percent }
 import ./recording { Recording, record }
 import ./speaker
 import ./trip { Setback, Trip, end_time }
 import ./workshop
 
-pub type Mode = silent | driving
+pub type Mode = silent | driving | revving
 
 pub var mode = Mode.silent
 pub var setback: Setback = 10
@@ -16,13 +18,17 @@ pub var setback: Setback = 10
 pub var time = 0.0
 var seek_count = 0
 
+pub var pedal: Percent = 15
+pub var seconds_revved = 0.0
+var standing_car = Car { rpm: 1 }
+
 // This is none while it's being made, so it's never a recording of an earlier engine.
 pub var recording: Recording? = none
 
 // A new name doesn't change the sound.
 live unnamed = Engine { ..workshop.engine, name: "" }
 pub live trip = Trip(@unnamed, @setback)
-pub live car = @trip.car(@time)
+pub live car = if @mode == :revving { @standing_car } else { @trip.car(@time) }
 
 // Starts a mode, or falls silent if it's already on.
 pub fn toggle(wanted: Mode) {
@@ -33,14 +39,28 @@ pub fn toggle(wanted: Mode) {
 
   if not speaker.wake() { toasts.show("This browser can't play sound.", kind: :error) }
   @mode = wanted
+  if wanted == :revving {
+    @time = 0.0
+    @standing_car = @trip.car(0.0)
+  }
 }
 
 pub fn seek(seconds: F64) {
+  if @mode == :revving { @mode = :silent }
   @time = seconds
   @seek_count += 1
 }
 
 pub fn stand_back(meters: Setback) { @setback = meters }
+
+pub fn press_pedal(percent: Percent) { @pedal = percent }
+
+// While this runs, the pedal is on the floor.
+pub action blip() {
+  restart if running
+
+  await sleep(300ms)
+}
 
 task keep_recording {
   restart on @unnamed, @setback
@@ -70,6 +90,37 @@ task drive {
 
   @time = 0.0
   @mode = :silent
+}
+
+task spin_flywheel {
+  run while @mode == :revving
+
+  var last_frame = await Window.next_frame()
+  loop {
+    now = await Window.next_frame()
+    seconds = (now - last_frame) / 1000.0
+    last_frame = now
+    pressed: Percent = if blip.running { 100 } else { @pedal }
+    @standing_car = spin(@standing_car, pressed, @unnamed.gearbox.shift_rpm, seconds)
+    @seconds_revved += seconds
+  }
+}
+
+task sound_the_bench {
+  run while @mode == :revving
+
+  on_exit(speaker.hush)
+  var running = await speaker.play_bench(Bench(@unnamed, @standing_car)) else {
+    toasts.show("The engine can't run live here. That needs a page served by https.", kind: :error)
+    @mode = :silent
+    return
+  }
+
+  loop {
+    (engine, standing) = (@unnamed, @standing_car)
+    await running.run((edit bench) => bench.follow(engine, standing))
+    await until @unnamed != engine or @standing_car != standing
+  }
 }
 
 task fall_silent_when_hidden {

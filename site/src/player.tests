@@ -55,3 +55,30 @@ test "leaving the tab pauses the drive" {
   tab.show()
   expect dashboard(tab)[2] == "90 km/h" and tab.is_visible("Drive past")
 }
+
+test "a live engine follows the pedal, and falls back after a blip" {
+  set_time_limit(2m)
+  tab = open_with(cruiser())
+  tab.click("Run it live")
+  tab.type("Pedal", "50")
+  wait(3s)
+  expect dashboard(tab) == ["1,825 rpm", "1 of 1", "0 km/h"]
+  tab.click("Blip")
+  wait(300ms)
+  expect dashboard(tab)[0].starts_with("2,")
+  wait(4s)
+  expect dashboard(tab)[0] == "1,825 rpm"
+  tab.click("Switch off")
+  expect not tab.is_visible("Blip")
+}
+
+test "driving and running live each put a stop to the other" {
+  set_time_limit(2m)
+  tab = open_with(cruiser())
+  tab.click("Run it live")
+  tab.click("Drive past")
+  wait(3s)
+  tab.click("Run it live")
+  wait(1s)
+  expect tab.is_visible("Drive past") and tab.is_visible("Switch off") and tab.value("Time") == "0"
+}

@@ -1,6 +1,9 @@
 // The page's one way to make a sound. It plays a single source at a time, so two can't add up to
 // more than the ceiling.
 import browser
+import sound
+import worker { Kept }
+import ./bench { Bench }
 import ./crank { sample_rate }
 import ./level { for_speaker }
 import ./recording { Recording }
@@ -45,6 +48,14 @@ pub fn play(recording: Recording, from_seconds: F64) {
   source = AudioBufferSourceNode(context, buffer: buffer)
   plug_in(context, source)
   source.start(0, from_seconds)
+}
+
+// Plays a bench for as long as the caller keeps the result, through which it can be changed.
+pub fn play_bench(bench: Bench) -> Kept<Bench>? {
+  context = try @audio
+  (node, kept) = try await sound.keep(context, () => copy bench, Bench.fill)
+  plug_in(context, node)
+  kept
 }
 
 pub fn hush() {

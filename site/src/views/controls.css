@@ -11,6 +11,16 @@
   background: var(--background);
 }
 
-button { min-width: 10.5rem; height: 2.75rem; font-size: 1rem; font-weight: 600 }
+.controls > button { min-width: 10.5rem; height: 2.75rem; font-size: 1rem; font-weight: 600 }
 .primary { background: var(--orange); color: var(--background) }
 .primary:hover { background: var(--gold) }
+p { margin: 0 }
+
+.pedal {
+  --label-width: 2.5rem;
+  --amount-width: 2.5rem;
+  display: grid;
+  flex: 0 1 24rem;
+  grid-template-columns: 1fr auto;
+  gap: 0.75rem;
+}

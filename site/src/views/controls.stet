@@ -1,6 +1,7 @@
 // The buttons that make a sound. They stay in sight while someone works on the engine.
 import icons { Icon }
 import ../player
+import ./fields { Slider }
 
 pub view Controls() {
   <div class="controls">
@@ -11,5 +12,24 @@ pub view Controls() {
         <Icon name={icons.play}/>"Drive past"
       }
     </button>
+    <button on.click={player.toggle(:revving)}>
+      <Icon name={icons.power}/>
+      if player.mode == :revving { "Switch off" } else { "Run it live" }
+    </button>
+    if player.mode == :revving {
+      <div class="pedal">
+        <Slider
+          label="Pedal"
+          amount={player.pedal}
+          shown="{player.pedal}%"
+          low={0}
+          high={100}
+          on.slide={player.press_pedal(value)}
+        />
+        <button on.click={player.blip()}><Icon name={icons.zap}/>"Blip"</button>
+      </div>
+    } else {
+      <p class="muted wide-only">"Run it live to hear each change as you make it."</p>
+    }
   </div>
 }

@@ -13,7 +13,7 @@ pub view Stage() {
       <Roadside
         engine={workshop.engine}
         car={player.car}
-        time={player.time}
+        time={player.time + player.seconds_revved}
         listener_along={player.trip.listener.along}
       />
       <Dashboard/>
