@@ -1,6 +1,7 @@
 // A page on which to invent an engine, and hear it race past.
 import widgets/toasts
 import ./views/controls { Controls }
+import ./views/editor { Editor }
 import ./views/shelf { Shelf }
 import ./views/stage { Stage }
 import ./views/tape { Tape }
@@ -15,6 +16,7 @@ view Page() {
     <Stage/>
     <Controls/>
     <Tape/>
+    <Editor/>
     <toasts.ToastList/>
   </main>
 }

@@ -11,3 +11,6 @@
 .slider input { width: 100%; height: 1.5rem; margin: 0; accent-color: var(--side, var(--gold)) }
 .slider b { font-variant-numeric: tabular-nums; text-align: end }
 .slider > * { grid-area: auto }
+
+.counter { display: flex; align-items: center; justify-content: space-between; padding: 0.3rem; border-radius: 0.8rem; background: var(--background) }
+.counter output { font-size: 1.1rem; font-weight: 600 }

@@ -1,0 +1,46 @@
+// The workshop, where the engine is named and built.
+import icons { Icon }
+import ../engine { Name, longest_name }
+import ../workshop
+import ./cylinders { Cylinders }
+
+pub view Editor() {
+  fn rename(text: Text) {
+    name = Name.of(text) else return
+    workshop.adjust("name", it => it.name = copy name)
+  }
+
+  <section class="panel" id="workshop" aria-label="The workshop">
+    <header>
+      <h2>"The workshop"</h2>
+      <div class="tools">
+        <input
+          aria-label="Name"
+          placeholder="Name your engine"
+          maxlength={longest_name}
+          value="{workshop.engine.name}"
+          on.input={rename(value)}
+        />
+        <button
+          class="icon ghost"
+          aria-label="Undo"
+          title="Undo"
+          disabled={not workshop.can_undo}
+          on.click={workshop.step_back()}
+        >
+          <Icon name={icons.undo_2}/>
+        </button>
+        <button
+          class="icon ghost"
+          aria-label="Redo"
+          title="Redo"
+          disabled={not workshop.can_redo}
+          on.click={workshop.step_forward()}
+        >
+          <Icon name={icons.redo_2}/>
+        </button>
+      </div>
+    </header>
+    <Cylinders/>
+  </section>
+}
