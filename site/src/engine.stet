@@ -48,6 +48,10 @@ pub fn Engine.set_tailpipe(edit self, side: Side, length: TailpipeLength) {
   if side == :left { @left_tailpipe = length } else { @right_tailpipe = length }
 }
 
+pub fn Engine.sides_in_use(self) -> List<Side> {
+  Side.all.filter(side => @cylinders.any(cylinder => cylinder.side == side))
+}
+
 pub fn Engine.angles(self) -> List<Angle> { @cylinders.map(cylinder => cylinder.angle) }
 
 // The cylinders' positions in the list, from the first to fire to the last.

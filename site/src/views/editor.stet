@@ -1,10 +1,19 @@
 // The workshop, where the engine is named and built.
 import icons { Icon }
+import widgets/tabs
 import ../engine { Name, longest_name }
 import ../workshop
 import ./cylinders { Cylinders }
+import ./pipes { Pipes }
+
+table Part | title: Str {
+  cylinders | "Cylinders"
+  pipes | "Pipes"
+}
 
 pub view Editor() {
+  var part = Part.cylinders
+
   fn rename(text: Text) {
     name = Name.of(text) else return
     workshop.adjust("name", it => it.name = copy name)
@@ -41,6 +50,14 @@ pub view Editor() {
         </button>
       </div>
     </header>
-    <Cylinders/>
+    <tabs.Tabs id="parts" aria-label="Parts of the engine" items={Part.all} selected={@part} on.select={@part = value}>
+      view label(item) { {item.title} }
+    </tabs.Tabs>
+    <tabs.Panel id="parts">
+      match @part {
+        :cylinders => <Cylinders/>
+        :pipes => <Pipes/>
+      }
+    </tabs.Panel>
   </section>
 }
