@@ -4,11 +4,13 @@ import widgets/tabs
 import ../engine { Name, longest_name }
 import ../workshop
 import ./cylinders { Cylinders }
+import ./gears { Gears }
 import ./pipes { Pipes }
 
-table Part | title: Str {
+table Part  | title: Str {
   cylinders | "Cylinders"
-  pipes | "Pipes"
+  pipes     | "Pipes"
+  gears     | "Gears"
 }
 
 pub view Editor() {
@@ -50,13 +52,20 @@ pub view Editor() {
         </button>
       </div>
     </header>
-    <tabs.Tabs id="parts" aria-label="Parts of the engine" items={Part.all} selected={@part} on.select={@part = value}>
+    <tabs.Tabs
+      id="parts"
+      aria-label="Parts of the engine"
+      items={Part.all}
+      selected={@part}
+      on.select={@part = value}
+    >
       view label(item) { {item.title} }
     </tabs.Tabs>
     <tabs.Panel id="parts">
       match @part {
         :cylinders => <Cylinders/>
         :pipes => <Pipes/>
+        :gears => <Gears/>
       }
     </tabs.Panel>
   </section>
