@@ -2,6 +2,7 @@
 import widgets/toasts
 import ./views/controls { Controls }
 import ./views/editor { Editor }
+import ./views/rhythm { Rhythm }
 import ./views/shelf { Shelf }
 import ./views/stage { Stage }
 import ./views/tape { Tape }
@@ -16,7 +17,10 @@ view Page() {
     <Stage/>
     <Controls/>
     <Tape/>
-    <Editor/>
+    <div class="workbench">
+      <Editor/>
+      <Rhythm/>
+    </div>
     <toasts.ToastList/>
   </main>
 }

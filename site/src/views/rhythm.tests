@@ -1,0 +1,49 @@
+import test_tabs { BrowserTab, css, open_tab }
+import ../examples { firing_at }
+import ../visits { open_with }
+
+with test_tabs
+
+// The drawing puts 0° at 68, and 720° at 452.
+fn degrees_at(x: Str) -> F64? { ((try x.to_float() - 68.0) * 720.0 / 384.0).round() }
+
+// The angle at which the last row's trace first rises by half its height, which no echo does.
+fn last_pulse(tab: BrowserTab) -> F64? {
+  path = try tab.attribute(css(".pulse-row:last-of-type .trace"), "d")
+  baseline = try tab.attribute(css(".pulse-row:last-of-type circle"), "cy")?.to_float()
+  for point in path.split('L') {
+    (x, y) = point.cut(' ')
+    if baseline - try y?.to_float() > 50.0 { return degrees_at(x) }
+  }
+
+  none
+}
+
+test "the cross-plane V8 is drawn as even in all, and uneven on each side" {
+  tab = open_tab("/")
+  expect tab.texts(css(".layout")) == ["8 cylinders · firing order 1-8-4-3-6-5-7-2"]
+  expect tab.texts(css(".beats text")).join(" ")
+    == "All 90 90 90 90 90 90 90 90 Left 270 180 90 180 Right 90 180 270 180"
+  expect tab.texts(css(".pulse-row")).join("-") == "1-8-4-3-6-5-7-2"
+}
+
+test "a firing is marked at its angle, and its pulse comes later by its own header's length" {
+  var engine = firing_at([405, 0])
+  engine.cylinders[0].header = 147
+  tab = open_with(engine)
+  expect degrees_at(tab.attribute(css(".pulse-row:last-of-type circle"), "cx") else "") == 405.0
+
+  // 147 cm takes 1/300 s, in which the crank turns 60°.
+  expect 465.0 <= (last_pulse(tab) else 0.0) <= 469.0
+}
+
+test "the saved drawing is a whole SVG file of the engine that's shown" {
+  tab = open_with(firing_at([0, 315]))
+  tab.type("Name", "Tom & Jerry")
+  tab.click("Save drawing")
+  [file] = tab.downloads() else panic("There should be one file.")
+  svg = file.text()
+  expect file.name == "tom-&-jerry.svg"
+    and svg.starts_with(`<svg xmlns="http://www.w3.org/2000/svg"`)
+  expect svg.contains(">Tom &amp; Jerry<") and svg.contains(">315<") and svg.contains(">405<")
+}
