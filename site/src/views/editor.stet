@@ -2,6 +2,7 @@
 import icons { Icon }
 import widgets/tabs
 import ../engine { Name, longest_name }
+import ../garage
 import ../workshop
 import ./cylinders { Cylinders }
 import ./gears { Gears }
@@ -16,41 +17,10 @@ table Part  | title: Str {
 pub view Editor() {
   var part = Part.cylinders
 
-  fn rename(text: Text) {
-    name = Name.of(text) else return
-    workshop.adjust("name", it => it.name = copy name)
-  }
-
   <section class="panel" id="workshop" aria-label="The workshop">
     <header>
       <h2>"The workshop"</h2>
-      <div class="tools">
-        <input
-          aria-label="Name"
-          placeholder="Name your engine"
-          maxlength={longest_name}
-          value="{workshop.engine.name}"
-          on.input={rename(value)}
-        />
-        <button
-          class="icon ghost"
-          aria-label="Undo"
-          title="Undo"
-          disabled={not workshop.can_undo}
-          on.click={workshop.step_back()}
-        >
-          <Icon name={icons.undo_2}/>
-        </button>
-        <button
-          class="icon ghost"
-          aria-label="Redo"
-          title="Redo"
-          disabled={not workshop.can_redo}
-          on.click={workshop.step_forward()}
-        >
-          <Icon name={icons.redo_2}/>
-        </button>
-      </div>
+      <Tools/>
     </header>
     <tabs.Tabs
       id="parts"
@@ -68,5 +38,54 @@ pub view Editor() {
         :gears => <Gears/>
       }
     </tabs.Panel>
+    <Keeping/>
   </section>
+}
+
+view Tools() {
+  fn rename(text: Text) {
+    name = Name.of(text) else return
+    workshop.adjust("name", it => it.name = copy name)
+  }
+
+  <div class="tools">
+    <input
+      aria-label="Name"
+      placeholder="Name your engine"
+      maxlength={longest_name}
+      value="{workshop.engine.name}"
+      on.input={rename(value)}
+    />
+    <button
+      class="icon ghost"
+      aria-label="Undo"
+      title="Undo"
+      disabled={not workshop.can_undo}
+      on.click={workshop.step_back()}
+    >
+      <Icon name={icons.undo_2}/>
+    </button>
+    <button
+      class="icon ghost"
+      aria-label="Redo"
+      title="Redo"
+      disabled={not workshop.can_redo}
+      on.click={workshop.step_forward()}
+    >
+      <Icon name={icons.redo_2}/>
+    </button>
+  </div>
+}
+
+view Keeping() {
+  live is_kept = garage.engines.has(workshop.engine)
+
+  <footer>
+    <p class="hint">"Run it live to hear each change as you make it."</p>
+    <button disabled={@is_kept} on.click={garage.keep(workshop.engine)}>
+      <Icon name={icons.warehouse}/>
+      if @is_kept { "In your garage" } else { "Keep it" }
+    </button>
+    <button on.click={garage.copy_link()}><Icon name={icons.link}/>"Copy link"</button>
+  </footer>
 }

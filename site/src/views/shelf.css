@@ -19,3 +19,6 @@ button[aria-pressed="true"] {
   background: var(--foreground);
   color: var(--background);
 }
+
+span { display: flex; flex: none }
+.scrap { padding: 0; background: none; color: var(--muted-foreground) }

@@ -1,6 +1,7 @@
 // The engines that someone can start from.
 import icons { Icon }
 import ../classics { Classic, dream_up }
+import ../garage
 import ../workshop
 
 pub view Shelf() {
@@ -17,5 +18,27 @@ pub view Shelf() {
     <button class="small" on.click={workshop.load(dream_up(Random.below(1_000_000_000)))}>
       <Icon name={icons.dices}/>"Surprise me"
     </button>
+  </div>
+  if not garage.engines.is_empty() { <Garage/> }
+}
+
+view Garage() {
+  <div class="shelf garage" role="group" aria-label="Your garage" tabindex="-1">
+    <span class="muted">"Your garage"</span>
+    for at, engine in garage.engines key at {
+      label = garage.label(at)
+      <span>
+        <button
+          class="small"
+          aria-pressed={workshop.engine == engine}
+          on.click={workshop.load(engine)}
+        >
+          {label}
+        </button>
+        <button class="small icon scrap" aria-label="Scrap {label}" on.click={garage.scrap(engine)}>
+          <Icon name={icons.x}/>
+        </button>
+      </span>
+    }
   </div>
 }

@@ -1,0 +1,57 @@
+// The engines that someone has kept, and those that come and go by a link.
+import browser
+import router
+import storage
+import widgets/toasts
+import ./engine { Engine }
+import ./link
+import ./words
+import ./workshop
+
+live saved = storage.slot("garage", List<Engine>())
+
+pub live engines = @saved.value
+
+pub fn keep(engine: Engine) {
+  @saved.change(it => if not it.has(engine) { it.push(engine) })
+}
+
+pub action scrap(engine: Engine) {
+  overlap if running
+
+  @saved.change(it => it.retain(other => other != engine))
+  if await toasts.show_with_button("{words.title(engine.name)} was scrapped.", "Bring it back") {
+    keep(engine)
+  }
+}
+
+// Engines that share a name are numbered, since keeping one never replaces another.
+pub fn label(at: Size) -> Text {
+  title = words.title(@engines[at].name)
+  earlier = @engines[..at].count(other => words.title(other.name) == title)
+  if earlier == 0 { title } else { "{title} ({earlier + 1})" }
+}
+
+pub action copy_link() {
+  skip if running
+
+  address =
+    "{window.location.origin}{window.location.pathname}?engine={link.encode(workshop.engine)}"
+  if await Clipboard.write(address) {
+    toasts.show("A link to this engine has been copied.", kind: :success)
+  } else {
+    toasts.show("This browser wouldn't copy the link.", kind: :error)
+  }
+}
+
+task open_link {
+  text = router.query("engine") else return
+  if link.decode(text) is some(engine) {
+    workshop.load(engine)
+  } else {
+    toasts.show("That link's engine couldn't be read.", kind: :error)
+  }
+
+  // Otherwise a reload would bring the link's engine back, in place of any work on it.
+  router.replace("?")
+}
