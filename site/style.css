@@ -5,6 +5,7 @@
 /* It's always dusk here. */
 :root {
   color-scheme: dark;
+  scroll-padding-top: 4.5rem;
   background: #15131f;
 }
 

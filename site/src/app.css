@@ -16,7 +16,7 @@ header {
 
 h1, p { margin: 0 }
 h1 { font-size: clamp(1.9rem, 4vw, 2.5rem); font-style: italic; line-height: 1.1 }
-p { color: var(--muted-foreground) }
+p { flex: 1 1 auto; color: var(--muted-foreground) }
 
 .workbench { display: grid; grid-template-columns: minmax(0, 1fr); gap: 1rem }
 

@@ -12,6 +12,7 @@ view Page() {
     <header>
       <h1>"An Engine Going By"</h1>
       <p>"Invent an engine, shut your eyes, and hear it race past."</p>
+      <a href="#workshop">"Build your own ↓"</a>
     </header>
     <Shelf/>
     <Stage/>

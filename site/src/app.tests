@@ -1,4 +1,4 @@
-import test_tabs { css, open_blank_tab, open_tab }
+import test_tabs { css, open_blank_tab, open_tab, wait }
 
 with test_tabs
 
@@ -18,4 +18,29 @@ test "a saved engine that's damaged gives way to the first one" {
   tab.store(:local, "engine", `{"name":"Broken","cylinders":[]}`)
   tab.visit("/")
   expect tab.texts(css(".shelf [aria-pressed=true]")) == ["Cross-plane V8"]
+}
+
+test "a classic's story is told only until it's changed" {
+  tab = open_tab("/")
+  tab.click("V12")
+  expect tab.has_text(css(".story"), "A firing every 60°.")
+  tab.click("Remove a cylinder")
+  expect not tab.has_text(css(".story"), "A firing every 60°.")
+}
+
+test "the largest engine fits a phone and a tablet" {
+  set_time_limit(2m)
+  tab = open_tab("/")
+  tab.resize(each(340, 820), 800)
+  for button in ["V12", "Keep it", "Pipes", "Gears", "Run it live"] {
+    tab.click(button)
+    expect not tab.overflows_horizontally(css("html, .panel, .stage"))
+  }
+}
+
+test "the page survives being used at random" {
+  set_time_limit(5m)
+  tab = open_tab("/")
+  tab.set_frame_rate(4)
+  tab.run_random_steps(60)
 }

@@ -1,6 +1,6 @@
 .controls {
   position: sticky;
-  top: 0;
+  inset-block: 0;
   z-index: 2;
   display: flex;
   flex-wrap: wrap;
@@ -14,7 +14,9 @@
 .controls > button { min-width: 10.5rem; height: 2.75rem; font-size: 1rem; font-weight: 600 }
 .primary { background: var(--orange); color: var(--background) }
 .primary:hover { background: var(--gold) }
-p { margin: 0 }
+
+.story { flex: 1; margin: 0 0 0 0.5rem; color: var(--muted-foreground) }
+.story b { color: var(--foreground) }
 
 .pedal {
   --label-width: 2.5rem;
@@ -22,5 +24,10 @@ p { margin: 0 }
   display: grid;
   flex: 0 1 24rem;
   grid-template-columns: 1fr auto;
+  align-items: center;
   gap: 0.75rem;
+}
+
+@media (max-width: 30rem) {
+  .controls > button { flex: 1 1 40%; min-width: 0 }
 }

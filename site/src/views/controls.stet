@@ -1,6 +1,8 @@
 // The buttons that make a sound. They stay in sight while someone works on the engine.
 import icons { Icon }
 import ../player
+import ../words
+import ../workshop
 import ./fields { Slider }
 
 pub view Controls() {
@@ -29,7 +31,10 @@ pub view Controls() {
         <button on.click={player.blip()}><Icon name={icons.zap}/>"Blip"</button>
       </div>
     } else {
-      <p class="muted wide-only">"Run it live to hear each change as you make it."</p>
+      <p class="story wide-only">
+        <b>"{words.title(workshop.engine.name)}. "</b>
+        {workshop.classic?.story else "Headphones will carry it from your left to your right."}
+      </p>
     }
   </div>
 }

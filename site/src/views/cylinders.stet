@@ -59,7 +59,7 @@ view Timing(at: Size, cylinder: Cylinder) {
       on.change={set_angle(value)}
     />
     <button
-      class="small ghost"
+      class="small"
       aria-label="{cylinder.side.label}: switch side of cylinder {at + 1}"
       on.click={switch_side()}
     >

@@ -8,7 +8,7 @@
   white-space: nowrap;
 }
 
-.slider input { width: 100%; height: 1.5rem; margin: 0; accent-color: var(--side, var(--gold)) }
+.slider input { width: 100%; height: 1.5rem; margin: 0; --primary: var(--side, var(--gold)); --primary-text: var(--primary) }
 .slider b { font-variant-numeric: tabular-nums; text-align: end }
 .slider > * { grid-area: auto }
 

@@ -12,6 +12,7 @@
 .car { fill: white }
 .you { fill: var(--gold) }
 text { fill: var(--gold); font-size: 12px; text-anchor: middle }
+.caption { fill: var(--muted-foreground); font-size: 14px }
 
 @media (prefers-reduced-motion: reduce) {
   .ring { display: none }

@@ -36,6 +36,11 @@ pub view Overhead(trip: Trip, time: F64) {
     <circle class="car" cx={@car_x.round()} cy={road_y} r="4"/>
     <circle class="you" cx={listener_x} cy={@listener_y.round()} r="3.5"/>
     <text x={listener_x} y={@listener_y + 17.0}>"you"</text>
+    if time == 0.0 {
+      <text class="caption" x={listener_x} y={road_y - 18.0}>
+        "The car starts {trip.listener.along.to_fixed(0)} m up the road."
+      </text>
+    }
   </svg>
 }
 

@@ -1,6 +1,6 @@
 .sketch { max-width: 21rem; margin-inline: auto; overflow: visible }
 
-circle, .tailpipe, .mouth { fill: var(--side) }
+circle, .tailpipe, .funnel { fill: var(--side) }
 text { fill: var(--background); font-size: 13px; font-weight: 700; text-anchor: middle; dominant-baseline: central }
 
 .casing, .header, .pulse { fill: none; stroke-linecap: round; stroke-linejoin: round }

@@ -109,8 +109,9 @@ view Bank(engine: Engine, side: Side) {
 }
 
 view Tailpipe(length: Int, bulge: Int) {
+  <path class="funnel" d="M-22 -22h38l-10 28h-12Z"/>
   <rect class="tailpipe" x="-6" y="-6" width="12" height={length} rx="3"/>
-  <path class="mouth" d="M-6 {length - 9}l-4 14h20l-4 -14Z"/>
+  <path class="funnel" d="M-6 {length - 9}l-4 14h20l-4 -14Z"/>
   if bulge > 0 {
     <rect
       class="muffler"

@@ -109,8 +109,9 @@ view Lane(engine: Engine, label: Str, beats: List<Beat>, y: F64) {
 
       // A narrower gap has no room for its figure.
       if beat.gap >= 30 {
+        middle = beat.angle + beat.gap / 2
         <text
-          x={x_of((beat.angle + beat.gap / 2) % cycle_degrees)}
+          x={x_of(if middle > cycle_degrees { middle - cycle_degrees } else { middle })}
           y={y - 6.0}
           text-anchor="middle"
           font-size="10"

@@ -63,7 +63,7 @@ view Sky() {
   <rect width={width} height="260" fill="url(#dusk)"/>
   <circle cx="700" cy="160" r="96" fill="#ffd27d" opacity="0.14"/>
   <circle cx="700" cy="160" r="62" fill="#ffdf9b"/>
-  <path class="clouds" d="M90 70h150M150 84h140M560 118h130M610 132h170M740 52h90"/>
+  <path class="clouds" d="M90 96h150M150 110h140M560 118h130M610 132h170M740 52h90"/>
 }
 
 view Poplars() {

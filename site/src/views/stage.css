@@ -23,6 +23,6 @@ dd { margin: 0; font-size: clamp(1rem, 1.7vw, 1.3rem); font-weight: 600; font-va
 .key { display: flex; justify-content: center; gap: 1rem; margin: 0; font-size: 0.75rem }
 .key :last-child { color: var(--gold) }
 
-@media (min-width: 56rem) {
-  .stage { grid-template-columns: minmax(0, 1fr) 22rem }
+@media (min-width: 46rem) {
+  .stage { grid-template-columns: minmax(0, 1fr) min(22rem, 38%) }
 }

@@ -47,7 +47,7 @@ view Listener() {
       <div><dt>"Shifted by"</dt><dd>"{words.signed(@heard.semitones())} semitones"</dd></div>
     </dl>
     <Overhead trip={player.trip} time={player.time}/>
-    <p class="key"><span>"● where it is"</span><span>"○ where you hear it"</span></p>
+    <p class="key"><span>"● where it is "</span><span>"○ where you hear it"</span></p>
     <div class="setback">
       <Slider
         label="From the road"

@@ -9,9 +9,10 @@ fn across(tab: BrowserTab, dot: Str) -> Int {
 }
 
 test "standing back lengthens the delay" {
-  // The cruiser starts 127 m up the road. That's 0.37 s away, or 0.41 s from 60 m back.
+  // The cruiser starts 128 m up the road. That's 0.37 s away, or 0.41 s from 60 m back.
   tab = open_with(cruiser())
   expect tab.texts(css(".hearing dd")) == ["0.37 s late", "0.0 semitones"]
+  expect tab.is_visible("The car starts 128 m up the road.")
   tab.type("From the road", "60")
   expect tab.texts(css(".hearing dd"))[0] == "0.41 s late"
   expect tab.attribute(css(".you"), "cy") == "151"
