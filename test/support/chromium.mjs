@@ -1,0 +1,62 @@
+// Serves the built site, and opens it in a Chromium that runs on the real clock.
+import { spawn } from "node:child_process";
+import { once } from "node:events";
+import { mkdtemp, readFile, rm } from "node:fs/promises";
+import { createServer } from "node:http";
+import { tmpdir } from "node:os";
+import { extname, join } from "node:path";
+
+const types = { ".html": "text/html", ".js": "text/javascript", ".mjs": "text/javascript" };
+
+async function serve(folder) {
+  const server = createServer(async (request, response) => {
+    const path = request.url === "/" ? "/index.html" : new URL(request.url, "file:").pathname;
+    const body = await readFile(join(folder, path)).catch(() => null);
+    response.writeHead(body ? 200 : 404, { "content-type": types[extname(path)] ?? "text/plain" });
+    response.end(body);
+  });
+  await once(server.listen(0, "127.0.0.1"), "listening");
+  return server;
+}
+
+// Returns a function that sends one DevTools command, and waits for its answer.
+function connect(browser) {
+  const waiting = [];
+  let unread = "";
+  browser.stdio[4].setEncoding("utf8").on("data", (text) => {
+    const messages = (unread + text).split("\0");
+    unread = messages.pop();
+    for (const { id, result } of messages.map((message) => JSON.parse(message))) waiting[id]?.(result);
+  });
+  return (method, params, sessionId) =>
+    new Promise((resolve) => {
+      const id = waiting.push(resolve) - 1;
+      browser.stdio[3].write(JSON.stringify({ id, method, params, sessionId }) + "\0");
+    });
+}
+
+// Runs a function inside the page, and gives its result.
+export async function runInPage(steps) {
+  const server = await serve(process.env.SITE);
+  const profile = await mkdtemp(join(tmpdir(), "engine-"));
+  const browser = spawn(
+    process.env.CHROME_PATH ?? process.env.CHROME ?? "chromium",
+    ["--headless", "--no-sandbox", "--mute-audio", "--remote-debugging-pipe", `--user-data-dir=${profile}`],
+    { stdio: ["ignore", "ignore", "ignore", "pipe", "pipe"], timeout: 120_000 },
+  );
+  server.unref();
+  const send = connect(browser);
+  try {
+    const { targetId } = await send("Target.createTarget", { url: "about:blank" });
+    const { sessionId } = await send("Target.attachToTarget", { targetId, flatten: true });
+    await send("Page.navigate", { url: `http://127.0.0.1:${server.address().port}/` }, sessionId);
+    const call = { expression: `(${steps})()`, awaitPromise: true, returnByValue: true, userGesture: true };
+    const { result, exceptionDetails } = await send("Runtime.evaluate", call, sessionId);
+    if (exceptionDetails) throw new Error(exceptionDetails.exception.description);
+    return result.value;
+  } finally {
+    send("Browser.close");
+    await once(browser, "exit");
+    await rm(profile, { recursive: true, force: true, maxRetries: 10 });
+  }
+}
