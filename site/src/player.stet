@@ -37,7 +37,10 @@ pub fn toggle(wanted: Mode) {
     return
   }
 
-  if not speaker.wake() { toasts.show("This browser can't play sound.", kind: :error) }
+  if not speaker.wake() {
+    return toasts.show("This browser can't play sound.", kind: :error)
+  }
+
   @mode = wanted
   if wanted == :revving {
     @time = 0.0
@@ -76,20 +79,25 @@ task keep_recording {
 // A change to the engine holds the car until there's a new recording, and then it carries on.
 task drive {
   run while @mode == :driving and @recording is not none
-  restart on @seek_count
 
-  from = if @time < end_time { @time } else { 0.0 }
-  speaker.play(@recording else return, from)
+  speaker.cue(@recording else return)
   on_exit(speaker.hush)
-  started = await Window.next_frame()
-  @time = from
-  while @time < end_time {
-    elapsed = (await Window.next_frame() - started) / 1000.0
-    @time = from + max(elapsed - speaker.latency(), 0.0)
-  }
-
+  if @time >= end_time { @time = 0.0 }
+  while @time < end_time { await play_until_seek() }
   @time = 0.0
   @mode = :silent
+}
+
+// The picture keeps time with what's reaching the ear.
+fn play_until_seek() {
+  (from, seeks) = (@time, @seek_count)
+  speaker.play_from(from)
+  started = await Window.next_frame()
+  while @time < end_time {
+    elapsed = (await Window.next_frame() - started) / 1000.0
+    if @seek_count != seeks { return }
+    @time = from + max(elapsed - speaker.latency(), 0.0)
+  }
 }
 
 task spin_flywheel {

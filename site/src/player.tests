@@ -82,3 +82,12 @@ test "driving and running live each put a stop to the other" {
   wait(1s)
   expect tab.is_visible("Drive past") and tab.is_visible("Switch off") and tab.value("Time") == "0"
 }
+
+test "a drive that's begun at the end of the tape starts from the line" {
+  set_time_limit(2m)
+  tab = open_with(cruiser())
+  tab.type("Time", "130")
+  tab.click("Drive past")
+  wait(1s)
+  expect tab.is_visible("Pause") and dashboard(tab)[2] == "0 km/h"
+}

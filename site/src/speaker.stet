@@ -12,6 +12,7 @@ import ./recording { Recording }
 const fade_seconds = 0.015
 
 var audio: AudioContext? = none
+var cued: AudioBuffer? = none
 var fader: GainNode? = none
 
 // A browser allows sound only after a click or a key press, so call this in a handler. It returns
@@ -40,14 +41,20 @@ pub fn latency() -> F64 {
   }
 }
 
-pub fn play(recording: Recording, from_seconds: F64) {
+// Makes a recording ready for `play_from`.
+pub fn cue(recording: Recording) {
   context = @audio else return
   buffer = context.create_buffer(2, recording.left.size, sample_rate)
   buffer.copy_to_channel(recording.left.map(for_speaker), 0)
   buffer.copy_to_channel(recording.right.map(for_speaker), 1)
-  source = AudioBufferSourceNode(context, buffer: buffer)
+  @cued = buffer
+}
+
+pub fn play_from(seconds: F64) {
+  context = @audio else return
+  source = AudioBufferSourceNode(context, buffer: @cued)
   plug_in(context, source)
-  source.start(0, from_seconds)
+  source.start(0, seconds)
 }
 
 // Plays a bench for as long as the caller keeps the result, through which it can be changed.
