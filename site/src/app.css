@@ -18,6 +18,9 @@ h1, p { margin: 0 }
 h1 { font-size: clamp(1.9rem, 4vw, 2.5rem); font-style: italic; line-height: 1.1 }
 p { flex: 1 1 auto; color: var(--muted-foreground) }
 
+footer { color: var(--muted-foreground); font-size: 0.82rem; text-align: center }
+footer span { margin-inline: 0.75rem; white-space: nowrap }
+
 .workbench { display: grid; grid-template-columns: minmax(0, 1fr); gap: 1rem }
 
 @media (min-width: 50rem) {

@@ -1,14 +1,40 @@
 // A page on which to invent an engine, and hear it race past.
+import widgets/shortcuts { Command }
 import widgets/toasts
+import ./player
 import ./views/controls { Controls }
 import ./views/editor { Editor }
 import ./views/rhythm { Rhythm }
 import ./views/shelf { Shelf }
 import ./views/stage { Stage }
 import ./views/tape { Tape }
+import ./workshop
+
+type Shortcut = drive | run_live | blip | undo | redo
+
+const commands = [
+  Command { id: Shortcut.drive, label: "Drive past", keys: "d" },
+  Command { id: Shortcut.run_live, label: "Run it live", keys: "r" },
+  Command { id: Shortcut.blip, label: "Blip", keys: "b" },
+  Command { id: Shortcut.undo, label: "Undo", keys: "mod+z" },
+  Command { id: Shortcut.redo, label: "Redo", keys: "mod+shift+z" },
+]
+
+var keyboard = shortcuts.Listener()
+
+fn press(key: KeyEvent) {
+  shortcut = @keyboard.press(key, commands) else return
+  match shortcut {
+    :drive => player.toggle(:driving)
+    :run_live => player.toggle(:revving)
+    :blip => player.blip()
+    :undo => workshop.step_back()
+    :redo => workshop.step_forward()
+  }
+}
 
 view Page() {
-  <main class="dark">
+  <main class="dark" on.keydown={press(event)}>
     <header>
       <h1>"An Engine Going By"</h1>
       <p>"Invent an engine, shut your eyes, and hear it race past."</p>
@@ -22,6 +48,11 @@ view Page() {
       <Editor/>
       <Rhythm/>
     </div>
+    <footer class="wide-only">
+      for command in commands key command.id {
+        <span><shortcuts.KeyCaps keys={command.keys}/>" {command.label.lower_ascii()}"</span>
+      }
+    </footer>
     <toasts.ToastList/>
   </main>
 }

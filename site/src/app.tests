@@ -44,3 +44,18 @@ test "the page survives being used at random" {
   tab.set_frame_rate(4)
   tab.run_random_steps(60)
 }
+
+test "the keys do what the footer says, except while a name is being typed" {
+  set_time_limit(2m)
+  tab = open_tab("/")
+  tab.click("Add a cylinder")
+  for (key, shown) in [
+    ("ctrl+z", "8 cylinders"), ("ctrl+shift+z", "9 cylinders"), ("d", "Pause"), ("r", "Switch off"),
+  ] {
+    tab.press(key)
+    expect tab.is_visible(shown)
+  }
+
+  tab.type("Name", "red")
+  expect tab.is_visible("Switch off")
+}

@@ -21,7 +21,7 @@ pub view Cylinders() {
         on.add={workshop.change(it => it.add_cylinder())}
         on.remove={workshop.change(it => it.remove_cylinder())}
       />
-      <h3>"Angle in degrees, and side"</h3>
+      <h3>"Angle from 0° to 719°, and side"</h3>
       <div class="cylinders">
         for at, cylinder in workshop.engine.cylinders key at {
           <Timing at={at} cylinder={cylinder}/>

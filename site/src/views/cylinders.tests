@@ -78,3 +78,17 @@ test "a change straight after Undo can be undone too" {
     expect tab.value("Name") == "Test"
   }
 }
+
+test "a cylinder that's undone in the middle of its drag is let go" {
+  tab = open_with(firing_at([0]))
+  tab.click("Add a cylinder")
+  tab.point_at(css(".dial"), 0.0, 118.0)
+  tab.pointer_down()
+  tab.press("ctrl+z")
+  tab.point_at(css(".dial"), 300.0, 0.0)
+  tab.pointer_up()
+  expect angles(tab) == "0"
+  tab.press("ctrl+shift+z")
+  tab.point_at(css(".dial"), 100.0, 0.0)
+  expect angles(tab) == "0 360"
+}

@@ -11,11 +11,16 @@ data Hold { cylinder: Size, pointer: Int }
 pub view Dial() {
   var held: Hold? = none
 
+  // Undo, or another tab, may take a knob away in the middle of a drag, and its release with it.
+  task let_go {
+    restart on workshop.engine.cylinders.size
+
+    @held = none
+  }
+
   fn drag(event: PointerEvent) {
     hold = @held else return
-
-    // Undo, or another tab, may take the cylinder away in the middle of a drag.
-    if hold.pointer != event.id or hold.cylinder >= workshop.engine.cylinders.size { return }
+    if hold.pointer != event.id { return }
     angle = angle_toward(event.x - event.width / 2.0, event.y - event.height / 2.0)
     workshop.adjust("angle {hold.cylinder}", it => it.cylinders[hold.cylinder].angle = angle)
   }
