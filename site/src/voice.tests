@@ -52,3 +52,10 @@ test "the muffler and a shut throttle each soften the sound" {
   expect harshness(Engine { ..open, muffler: 100 }, 1.0) < harshness(open, 1.0) * 0.4
   expect harshness(open, 0.0) < harshness(open, 1.0) * 0.7
 }
+
+test "the far side is heard half as well as the near side" {
+  left = Engine { ..firing_at([0]), right_tailpipe: 150 }
+  var right = copy left
+  right.cylinders[0].side = :right
+  expect (harshness(left, 1.0) / harshness(right, 1.0)).is_near(0.5, 1e-9)
+}

@@ -65,6 +65,7 @@ pub view Poster(engine: Engine) {
     <Pulses engine={engine} traces={@traces}/>
     <Caption y={468.0}>"THE VOICE, OVER ONE CYCLE AT {traced_rpm.with_commas()} RPM"</Caption>
     <path
+      class="voice"
       d={wave(@traces.voice, 501.0, 25.0)}
       fill="none"
       stroke={ink}

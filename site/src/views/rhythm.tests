@@ -32,6 +32,7 @@ test "a firing is marked at its angle, and its pulse comes later by its own head
   engine.cylinders[0].header = 147
   tab = open_with(engine)
   expect degrees_at(tab.attribute(css(".pulse-row:last-of-type circle"), "cx") else "") == 405.0
+  expect degrees_at(tab.attribute(css(".beats:nth-of-type(2) circle"), "cx") else "") == 405.0
 
   // 147 cm takes 1/300 s, in which the crank turns 60°.
   expect 465.0 <= (last_pulse(tab) else 0.0) <= 469.0
@@ -46,4 +47,12 @@ test "the saved drawing is a whole SVG file of the engine that's shown" {
   expect file.name == "tom-&-jerry.svg"
     and svg.starts_with(`<svg xmlns="http://www.w3.org/2000/svg"`)
   expect svg.contains(">Tom &amp; Jerry<") and svg.contains(">315<") and svg.contains(">405<")
+}
+
+test "a tailpipe changes the drawn voice, but not the pulses that come before it" {
+  tab = open_with(firing_at([0]))
+  (voice, pulse) = (tab.attribute(css(".voice"), "d"), tab.attribute(css(".trace"), "d"))
+  tab.click("Pipes")
+  tab.type("Left tailpipe", "250")
+  expect tab.attribute(css(".voice"), "d") != voice and tab.attribute(css(".trace"), "d") == pulse
 }

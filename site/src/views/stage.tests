@@ -29,3 +29,14 @@ test "the car is heard behind where it is, sharp as it comes and flat as it goes
   expect across(tab, "you") < across(tab, "heard") < across(tab, "car")
   expect tab.texts(css(".hearing dd"))[1] == "−1.2 semitones"
 }
+
+test "a ring spreads from where the car was when it set off" {
+  // The oldest ring is 1.25 s old. The car has gone 31 m since, and the sound 429 m.
+  tab = open_with(cruiser())
+  tab.type("Time", "80")
+  units_per_meter = 160.0 / 127.5
+  center = tab.attribute(css(".overhead .ring:has(+ .ray)"), "cx")?.to_float() else 0.0
+  radius = tab.attribute(css(".overhead .ring:has(+ .ray)"), "r")?.to_float() else 0.0
+  expect ((180.0 - center) / units_per_meter).round() == 31.0
+  expect (radius / units_per_meter).round() == 429.0
+}

@@ -68,3 +68,15 @@ test "a recording that's saved straight after a change is of the new engine and 
   is_same = tab.downloads()[0].body == wav.encode(record(Classic.v_twin.engine(), 25))
   expect is_same
 }
+
+test "the left ear is drawn above the middle, and is the louder only until the car has passed" {
+  set_time_limit(2m)
+  tab = open_with(cruiser())
+  wait(1s)
+  for second in [5, 11] {
+    left = (height_at(tab, ".loudness:first-of-type", second) else 0.0) - 50.0
+    right = 50.0 - (height_at(tab, ".loudness + .loudness", second) else 100.0)
+    expect left > 0.0 and right > 0.0
+    expect if second < 8 { left > 2.0 * right } else { right > 2.0 * left }
+  }
+}
