@@ -1,6 +1,7 @@
 // A page on which to invent an engine, and hear it race past.
 import widgets/shortcuts { Command }
 import widgets/toasts
+import widgets/tooltips
 import ./player
 import ./views/controls { Controls }
 import ./views/editor { Editor }
@@ -54,5 +55,6 @@ view Page() {
       }
     </footer>
     <toasts.ToastList/>
+    <tooltips.Tooltips/>
   </main>
 }

@@ -59,7 +59,7 @@ view Tools() {
     <button
       class="icon ghost"
       aria-label="Undo"
-      title="Undo"
+      data-tip="Undo"
       disabled={not workshop.can_undo}
       on.click={workshop.step_back()}
     >
@@ -68,7 +68,7 @@ view Tools() {
     <button
       class="icon ghost"
       aria-label="Redo"
-      title="Redo"
+      data-tip="Redo"
       disabled={not workshop.can_redo}
       on.click={workshop.step_forward()}
     >
