@@ -3,6 +3,8 @@
 import { runInPage } from "./support/chromium.mjs";
 
 async function listen() {
+  const { button, slide } = await import("/support/controls.mjs");
+
   let meter;
   const plugged = new Set();
   const { connect, disconnect } = AudioNode.prototype;
@@ -44,9 +46,6 @@ async function listen() {
     report.push(`${what}, after ${Math.round(performance.now() - start)} ms`);
   }
 
-  const button = (label) =>
-    [...document.querySelectorAll("button")].find((it) => it.textContent.trim() === label);
-
   async function press(label, what, isSo) {
     button(label).click();
     await until(what, isSo);
@@ -57,9 +56,7 @@ async function listen() {
   await press("Pause", "a pause is silent", () => peak() < 0.0001);
   await press("Run it live", "the live engine is heard", () => peak() > 0.05);
 
-  const pedal = document.querySelector("[aria-label=Pedal]");
-  pedal.value = 100;
-  pedal.dispatchEvent(new Event("input", { bubbles: true }));
+  slide("Pedal", 100);
   await press("V10", "it becomes a V10, with 750 firings a second on each side", () => isStrongestNote(750));
   await press("Drive past", "the drive takes over", () => peak() > 0.05 && !isStrongestNote(750));
   await press("Run it live", "the live engine takes over", () => isStrongestNote(750));

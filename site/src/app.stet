@@ -3,6 +3,7 @@ import widgets/shortcuts { Command }
 import widgets/toasts
 import widgets/tooltips
 import ./player
+import ./speaker { AudioClock, BrowserAudioClock }
 import ./views/controls { Controls }
 import ./views/editor { Editor }
 import ./views/rhythm { Rhythm }
@@ -10,6 +11,8 @@ import ./views/shelf { Shelf }
 import ./views/stage { Stage }
 import ./views/tape { Tape }
 import ./workshop
+
+with AudioClock = BrowserAudioClock {}
 
 type Shortcut = drive | run_live | blip | undo | redo
 

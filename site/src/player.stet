@@ -4,8 +4,9 @@ import widgets/toasts
 import ./bench { Bench, spin }
 import ./driver { Car }
 import ./engine { Engine, Percent }
+import ./pacing
 import ./recording { Recording, record }
-import ./speaker
+import ./speaker { AudioClock }
 import ./trip { Setback, Trip, end_time }
 import ./workshop
 
@@ -92,11 +93,14 @@ task drive {
 fn play_until_seek() {
   (from, seeks) = (@time, @seek_count)
   speaker.play_from(from)
-  started = await Window.next_frame()
+  started = AudioClock.now()
+  var last_frame = await Window.next_frame()
   while @time < end_time {
-    elapsed = (await Window.next_frame() - started) / 1000.0
+    now = await Window.next_frame()
     if @seek_count != seeks { return }
-    @time = from + max(elapsed - speaker.latency(), 0.0)
+    heard = from + (AudioClock.now() - started) - AudioClock.latency()
+    @time = pacing.next_time(@time, (now - last_frame) / 1000.0, heard)
+    last_frame = now
   }
 }
 

@@ -1,8 +1,8 @@
 import test_tabs { BrowserTab, css, wait }
 import ./examples { cruiser, firing_at }
-import ./visits { open_with }
+import ./visits { FakeAudioClock, open_with }
 
-with test_tabs
+with test_tabs, AudioClock = FakeAudioClock {}
 
 fn dashboard(tab: BrowserTab) -> List<Text> { tab.texts(css(".dashboard dd")) }
 
@@ -90,4 +90,19 @@ test "a drive that's begun at the end of the tape starts from the line" {
   tab.click("Drive past")
   wait(1s)
   expect tab.is_visible("Pause") and dashboard(tab)[2] == "0 km/h"
+}
+
+test "the car waits for speakers that are slow to wake, and for their sound to reach the ear"
+    with AudioClock = FakeAudioClock { wakes_at: Clock.now() + 2s, seconds_to_ear: 0.5 } {
+  set_time_limit(2m)
+  tab = open_with(cruiser())
+  tab.click("Drive past")
+  wait(2s)
+  expect tab.value("Time") == "0" and tab.is_visible("Pause")
+
+  // A fake sees no time pass in a wait during which the page stands still, so these are short.
+  for _ in 0..20 { wait(100ms) }
+
+  // The latest frame was at 3.9 s.
+  expect tab.value("Time") == "14"
 }

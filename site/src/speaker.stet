@@ -32,8 +32,25 @@ action resume(context: AudioContext) {
   await context.resume()
 }
 
-// The seconds between a sound's being played and its being heard, which Bluetooth makes long.
-pub fn latency() -> F64 {
+// The sound's own clock, in seconds. It's a port because a page test can't hurry the real one.
+pub port AudioClock {
+  // This stands still while the speakers are waking, or have stalled.
+  now() -> F64
+
+  // The time between a sound's being played and its being heard, which Bluetooth makes long.
+  latency() -> F64
+}
+
+pub data BrowserAudioClock {}
+
+pub BrowserAudioClock is AudioClock {
+  fn now(self) -> F64 { current_time() }
+  fn latency(self) -> F64 { output_latency() }
+}
+
+fn current_time() -> F64 { @audio?.current_time else 0.0 }
+
+fn output_latency() -> F64 {
   if @audio is some(context) and context.supports("outputLatency") {
     context.output_latency
   } else {

@@ -2,6 +2,15 @@
 import json
 import test_tabs { BrowserTab, open_blank_tab }
 import ./engine { Engine }
+import ./speaker { AudioClock }
+
+// An audio clock that keeps the test's time, once its speakers have woken.
+pub data FakeAudioClock { wakes_at: Moment = Moment.from_ms(0), seconds_to_ear: F64 = 0.0 }
+
+pub FakeAudioClock is AudioClock {
+  fn now(self) -> F64 { F64(max((Clock.now() - @wakes_at).ms(), 0)) / 1000.0 }
+  fn latency(self) -> F64 { @seconds_to_ear }
+}
 
 // Opens the page as if this engine had been left in the workshop.
 pub fn open_with(engine: Engine) -> BrowserTab {

@@ -4,13 +4,15 @@ import { once } from "node:events";
 import { mkdtemp, readFile, rm } from "node:fs/promises";
 import { createServer } from "node:http";
 import { tmpdir } from "node:os";
-import { extname, join } from "node:path";
+import { dirname, extname, join } from "node:path";
 
 const types = { ".html": "text/html", ".js": "text/javascript", ".mjs": "text/javascript" };
 
-async function serve(folder) {
+// The page can also import the files in this folder, from /support/.
+async function serve(site) {
   const server = createServer(async (request, response) => {
     const path = request.url === "/" ? "/index.html" : new URL(request.url, "file:").pathname;
+    const folder = path.startsWith("/support/") ? dirname(import.meta.dirname) : site;
     const body = await readFile(join(folder, path)).catch(() => null);
     response.writeHead(body ? 200 : 404, { "content-type": types[extname(path)] ?? "text/plain" });
     response.end(body);
@@ -47,6 +49,7 @@ export async function runInPage(steps) {
   server.unref();
   const send = connect(browser);
   try {
+    await send("Browser.setDownloadBehavior", { behavior: "deny" });
     const { targetId } = await send("Target.createTarget", { url: "about:blank" });
     const { sessionId } = await send("Target.attachToTarget", { targetId, flatten: true });
     await send("Page.navigate", { url: `http://127.0.0.1:${server.address().port}/` }, sessionId);

@@ -1,8 +1,9 @@
 import test_tabs { BrowserTab, css, wait }
 import ../examples { cruiser }
-import ../visits { open_with }
+import ../speaker { AudioClock }
+import ../visits { FakeAudioClock, open_with }
 
-with test_tabs
+with test_tabs, AudioClock = FakeAudioClock {}
 
 fn across(tab: BrowserTab, dot: Str) -> Int {
   tab.attribute(css(".overhead .{dot}"), "cx")?.to_int() else panic("The dot has no place.")

@@ -2,9 +2,10 @@ import test_tabs { BrowserTab, css, wait }
 import ../classics { Classic }
 import ../examples { cruiser, firing_at }
 import ../recording { record }
-import ../visits { open_with }
+import ../speaker { AudioClock }
+import ../visits { FakeAudioClock, open_with }
 
-with test_tabs
+with test_tabs, AudioClock = FakeAudioClock {}
 
 // How far above the bottom of the tape a line is, at a whole second.
 fn height_at(tab: BrowserTab, line: Str, second: Int) -> F64? {

@@ -1,0 +1,43 @@
+// Runs in the page, and works its controls.
+
+export function expect(isSo, complaint) {
+  if (!isSo) throw new Error(complaint);
+}
+
+export async function until(what, isSo) {
+  const start = performance.now();
+  while (!isSo()) {
+    expect(performance.now() - start < 60_000, `It never happened that ${what}.`);
+    await new Promise((resolve) => setTimeout(resolve, 20));
+  }
+}
+
+export const button = (label) =>
+  [...document.querySelectorAll("button")].find((it) => it.textContent.trim() === label);
+
+export async function press(label) {
+  await until(`"${label}" is shown`, () => button(label));
+  button(label).click();
+}
+
+export function slide(label, value) {
+  const slider = document.querySelector(`[aria-label="${label}"]`);
+  slider.value = value;
+  slider.dispatchEvent(new Event("input", { bubbles: true }));
+}
+
+// Saves the recording, and gives the WAV's left and right channels, where full scale is 1.
+export async function saveRecording() {
+  let file;
+  const { createObjectURL } = URL;
+  URL.createObjectURL = (blob) => createObjectURL((file = blob));
+  await press("Save recording");
+  await until("the recording is saved", () => file);
+  URL.createObjectURL = createObjectURL;
+
+  const headerBytes = 44;
+  const samples = new Int16Array(await file.arrayBuffer(), headerBytes);
+  return [0, 1].map((channel) =>
+    Float32Array.from({ length: samples.length / 2 }, (_, at) => samples[2 * at + channel] / 32_768),
+  );
+}
