@@ -14,6 +14,11 @@ import ./workshop
 
 with AudioClock = BrowserAudioClock {}
 
+// No recorded sample above half of full scale is handed to the browser, whatever a handler does.
+claim before speaker.fill_channel(_, _, samples) {
+  every sample in samples { sample.abs() <= 0.5 }
+}
+
 type Shortcut = drive | run_live | blip | undo | redo
 
 const commands = [

@@ -27,6 +27,7 @@ pub fn limit(value: F64) -> Level {
 // A level as the browser's audio takes it, where full scale is 1.
 pub fn for_speaker(level: Level) -> F32 {
   claim result.abs() <= 0.5
+  claim (F64(result) * 32_768.0 - F64(level)).abs() < 0.01
 
   F32(F64(level) / full_scale)
 }

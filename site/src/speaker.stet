@@ -60,11 +60,22 @@ fn output_latency() -> F64 {
 
 // Makes a recording ready for `play_from`.
 pub fn cue(recording: Recording) {
+  // The browser plays channel 0 on the left, and channel 1 on the right.
+  claim before fill_channel(_, channel, samples) {
+    levels = if channel == 0 { recording.left } else { recording.right }
+    samples.size == levels.size and every at, level in levels { samples[at] == for_speaker(level) }
+  }
+
   context = @audio else return
   buffer = context.create_buffer(2, recording.left.size, sample_rate)
-  buffer.copy_to_channel(recording.left.map(for_speaker), 0)
-  buffer.copy_to_channel(recording.right.map(for_speaker), 1)
+  fill_channel(buffer, 0, recording.left.map(for_speaker))
+  fill_channel(buffer, 1, recording.right.map(for_speaker))
   @cued = buffer
+}
+
+// Claims name this, since they can't name the browser's own method.
+fn fill_channel(buffer: AudioBuffer, channel: Int, samples: List<F32>) {
+  buffer.copy_to_channel(samples, channel)
 }
 
 pub fn play_from(seconds: F64) {
