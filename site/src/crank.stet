@@ -15,10 +15,10 @@ fn tick_of(angle: Angle) -> Int { angle * ticks_per_degree }
 // the samples of this cycle at which `fires` was true of each cylinder.
 pub type Crank {
   pub readonly angles: List<Angle>,
-  next_angles: List<Angle>,
+  pub readonly next_angles: List<Angle>,
   from: Int = 0,
   to: Int = 0,
-  firings: ProofOnly<List<Int>>,
+  pub readonly firings: ProofOnly<List<Int>>,
 }
   claim 0 <= @to < cycle_ticks + highest_rpm and @firings.size == @angles.size
   claim every at, angle in @angles {
@@ -30,7 +30,7 @@ pub type Crank {
   }
 
 pub fn Crank.new(angles: [Angle]) -> Crank {
-  claim result.angles == angles
+  claim result.angles == angles and result.next_angles == angles
 
   Crank { angles, next_angles: angles, firings: proof_only(angles.map(_ => 0)) }
 }

@@ -18,15 +18,25 @@ table share_heard(side: Side) -> F64 {
   :right => 1.0
 }
 
-// A pulse's pressure is the difference between two values that die away at different rates.
-type Pulse { slow: F64 = 0.0, fast: F64 = 0.0, slow_rate: F64 = 0.0, fast_rate: F64 = 0.0 }
+// A pulse's pressure is the difference between two values that die away at different rates. `count`
+// is how many times it has been fired in this cycle.
+type Pulse {
+  slow: F64 = 0.0,
+  fast: F64 = 0.0,
+  slow_rate: F64 = 0.0,
+  fast_rate: F64 = 0.0,
+  count: ProofOnly<Int> = proof_only(0),
+}
 
 fn Pulse.fire(edit self, strength: F64, rpm: Rpm, samples_ago: F64) {
+  proved require @count == 0
+
   degrees_per_sample = F64(rpm) * 6.0 / F64(sample_rate)
   @slow_rate = (-degrees_per_sample / fade_degrees).exp()
   @fast_rate = (-degrees_per_sample / swell_degrees).exp()
   @slow += strength * @slow_rate.pow(samples_ago)
   @fast += strength * @fast_rate.pow(samples_ago)
+  @count = proof_only(@count + 1)
 }
 
 fn Pulse.next(edit self) -> F64 {
@@ -49,8 +59,28 @@ pub type Voice {
   baffles: List<LowPass> = List.filled(2, LowPass(0.0)),
   trapped: LowPass = LowPass(140.0),
 }
+  claim @headers.size == most_cylinders
+  claim @crank.angles.size <= most_cylinders and @crank.next_angles.size <= most_cylinders
+  // A header gets its pulse on the very sample at which the crank fires its cylinder.
+  claim every at in 0..@crank.angles.size { @headers[at].pulse.count == @crank.firings[at] }
+  // No cycle ends with a cylinder's pulse missed or doubled.
+  claim if @crank.has_ended_cycle() {
+    every at in 0..@crank.angles.size { @headers[at].pulse.count == 1 }
+  }
+
+// From the next cycle on, each cylinder fires at its own angle, and into its own header.
+spec fn Voice.is_built_as(self, engine: Engine) -> Bool {
+  @crank.next_angles.size == engine.cylinders.size and every at, cylinder in engine.cylinders {
+    @crank.next_angles[at] == cylinder.angle
+      and @headers[at].pipe.length == cylinder.header
+      and @headers[at].side == cylinder.side
+  }
+}
 
 pub fn Voice.new(engine: Engine) -> Voice {
+  claim result.crank.angles == engine.cylinders.map(cylinder => cylinder.angle)
+  claim result.is_built_as(engine)
+
   var voice = Voice { crank: Crank(engine.angles()) }
   voice.rebuild(engine)
   voice
@@ -58,6 +88,9 @@ pub fn Voice.new(engine: Engine) -> Voice {
 
 // Changes the engine without stopping it.
 pub fn Voice.rebuild(edit self, engine: Engine) {
+  claim @is_built_as(engine)
+  claim @crank.angles == old @crank.angles and @crank.firings == old @crank.firings
+
   @crank.retime(engine.angles())
   for at, cylinder in engine.cylinders {
     @headers[at].pipe.length = cylinder.header
@@ -72,6 +105,13 @@ pub fn Voice.rebuild(edit self, engine: Engine) {
 
 // Makes one sample. The throttle goes from 0 for shut to 1 for wide open.
 pub fn Voice.next(edit self, rpm: Rpm, throttle: F64) -> F64 {
+  claim Crank.turn.calls.size == 1
+  claim before Crank.turn(_, speed) { speed == rpm }
+
+  if @crank.has_ended_cycle() {
+    for edit header in @headers { header.pulse.count = proof_only(0) }
+  }
+
   @crank.turn(rpm)
   roughness = 1.0 + 0.7 * @gas_rush.pass(@noise.next())
   var collected = [0.0; 2]

@@ -1,3 +1,4 @@
+import ./classics { Classic }
 import ./examples { firing_at }
 
 // A cycle at 3,000 rpm.
@@ -16,6 +17,54 @@ fn arrivals(edit voice: Voice, cylinder: Size) -> List<Int> {
   found
 }
 
+// The samples at which pulses went into a header, worked out from what came out of it. This takes
+// away the echoes, which at high speeds overlap the pulses.
+fn pulses_behind(outlet: [F64], length: Int) -> List<Int> {
+  var starts = List<Int>(), echo = 0.0, has_faded = true
+  for at in length..outlet.size {
+    if at >= 2 * length { echo = (echo + outlet[at - 2 * length]) / 2.0 }
+    inlet = (outlet[at] + 0.6 * echo) / 0.375
+    if inlet < 0.0001 { has_faded = true }
+    if inlet > 0.001 and has_faded {
+      starts.push(at - length)
+      has_faded = false
+    }
+  }
+
+  starts
+}
+
+// The samples in which a crank passes an angle, if it has one of these speeds in each.
+fn passings(speeds: [Rpm], angle: Int) -> List<Int> {
+  var found = List<Int>(), total = 0
+  for sample, rpm in speeds {
+    total += rpm
+    degrees = F64(total) * 360.0 / (60.0 * 44_100.0)
+    if degrees > F64(angle + 720 * found.size) { found.push(sample) }
+  }
+
+  found
+}
+
+fn expect_a_pulse_at_each_passing(engine: Engine, speeds: [Rpm], throttle: F64) {
+  var voice = Voice(engine), outlets = engine.cylinders.map(_ => List<F64>())
+
+  // The extra samples give the last pulses time to come out.
+  for rpm in speeds + List.filled(200, speeds[speeds.size - 1]) {
+    _ = voice.next(rpm, throttle)
+    for at in 0..outlets.size { outlets[at].push(voice.header_pressure(at)) }
+  }
+
+  for at, cylinder in engine.cylinders {
+    due = passings(speeds, cylinder.angle)
+    found = pulses_behind(outlets[at], cylinder.header)
+    expect found.size >= due.size and found[due.size..].all(sample => sample >= speeds.size)
+
+    // A pulse that begins at the very end of a sample is too faint to find until the next.
+    expect every cycle, sample in due { found[cycle] - sample is 0..=1 }
+  }
+}
+
 // How much the sound moves from one sample to the next, which is mostly its high notes.
 fn harshness(engine: Engine, throttle: F64) -> F64 {
   var voice = Voice(engine)
@@ -29,6 +78,29 @@ test "each firing comes out of its own header once a cycle, later by the header'
   (cylinder, first) = each((0, 60), (1, 882 + 100))
   var voice = Voice(engine)
   expect arrivals(edit voice, cylinder) == [first, first + 1764, first + 3528]
+}
+
+test "each classic's headers get one pulse a cycle, from the lowest idle to the highest speed" {
+  rising = List.filled_by(30_000, at => Rpm(2000 + at * 16_000 / 29_999))
+  idling = List.filled(20_000, Rpm(650))
+  (speeds, throttle) = each((idling, 0.0), (rising, 1.0), (rising.reversed(), 0.0))
+  expect_a_pulse_at_each_passing(each(Classic.all).engine(), speeds, throttle)
+}
+
+test "any header gets one pulse a cycle, at any speed" (engine: Engine, revs: u8, pedal: u8) {
+  rpm = Rpm(650 + Int(revs) * (18_000 - 650) / 255)
+  three_cycles = List.filled(3 * 120 * 44_100 / rpm, rpm)
+  expect_a_pulse_at_each_passing(engine, three_cycles, F64(pedal) / 255.0)
+}
+
+test "every one of twelve headers is heard behind the car" {
+  engine = Classic.v12.engine()
+  var changed = copy engine
+  changed.cylinders[each(0..12)].header += 20
+  rpm: Rpm = each(3000, 6000, 12_000, 18_000)
+  var voice = Voice(engine), other = Voice(changed)
+  gaps = List.filled_by(2200, _ => voice.next(rpm, 1.0) - other.next(rpm, 1.0))
+  expect gaps.any(gap => gap.abs() > 0.01)
 }
 
 test "a cylinder that's added to a running engine joins in" {
