@@ -93,6 +93,8 @@ pub fn Voice.rebuild(edit self, engine: Engine) {
 
   @crank.retime(engine.angles())
   for at, cylinder in engine.cylinders {
+    // A header that's out of use may hold an old pulse, which would sound like a second firing.
+    if at >= @crank.angles.size { @headers[at] = Header {} }
     @headers[at].pipe.length = cylinder.header
     @headers[at].side = cylinder.side
   }

@@ -110,6 +110,25 @@ test "a cylinder that's added to a running engine joins in" {
   expect arrivals(edit voice, 1) == [501, 501 + 1764, 501 + 3528]
 }
 
+test "a cylinder that's taken out and put back brings no old pulse with it" {
+  // Its last pulse is still on its way down the header when the cycle ends.
+  twin = firing_at([0, 700])
+  var voice = Voice(twin)
+  _ = arrivals(edit voice, 1)
+  voice.rebuild(firing_at([0]))
+  expect arrivals(edit voice, 1).is_empty()
+  voice.rebuild(twin)
+  expect arrivals(edit voice, 1) == [1715 + 60, 1715 + 60 + 1764]
+}
+
+test "rebuilding an engine as it is, as each frame does, changes nothing" (engine: Engine) {
+  var left_alone = Voice(engine), rebuilt = Voice(engine)
+  for _ in 0..10 {
+    rebuilt.rebuild(engine)
+    for _ in 0..128 { expect rebuilt.next(9000, 1.0) == left_alone.next(9000, 1.0) }
+  }
+}
+
 test "the first sound has been through a header and the tailpipe on its side" {
   var engine = firing_at([0])
   (side, delay) = each((Side.left, 60 + 150), (Side.right, 60 + 170))
