@@ -99,6 +99,14 @@ fn Car.rev_toward(edit self, target: F64, share: F64, gearbox: Gearbox) {
 
 // The car at any time. It stands on the line before its run, and stays as it ended after it.
 pub fn car_at(cars: [Car], seconds: F64) -> Car {
+  // Between two steps it's in the first one's gear, and its engine speed is between theirs.
+  claim every at in 1..cars.size {
+    if F64(at - 1) <= seconds * 100.0 < F64(at) {
+      (from, to) = (cars[at - 1].rpm, cars[at].rpm)
+      result.gear == cars[at - 1].gear and min(from, to) <= result.rpm <= max(from, to)
+    }
+  }
+
   place = seconds * F64(steps_per_second)
   step = place.to_int_clamped(0, cars.size - 2)
   share = (place - F64(step)).clamp(0.0, 1.0)

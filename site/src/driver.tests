@@ -30,3 +30,26 @@ test "any car gets going, never reverses, and stays far below the speed of sound
   expect car_at(cars, -1.0).position == 0.0 and car_at(cars, 8.0).position > 5.0
   expect cars.all(car => 0.0 <= car.speed <= 100.0)
 }
+
+test "between two steps, the engine speed and the position change steadily" {
+  cars = [
+    Car { rpm: 6000, position: 10.0, throttle: 1.0 },
+    Car { rpm: 5000, position: 12.0, gear: 1 },
+    Car { rpm: 5400, position: 16.0, gear: 1, throttle: 1.0 },
+  ]
+
+  expect car_at(cars, 0.0025) == Car { rpm: 5750, position: 10.5, throttle: 1.0 }
+  expect car_at(cars, 0.015) == Car { rpm: 5200, position: 14.0, gear: 1 }
+}
+
+test "any driver shifts at the road speed that the gears give" (engine: Engine) {
+  cars = drive(engine)
+  for at in 1..cars.size {
+    before = cars[at - 1]
+    if cars[at].gear == before.gear { continue }
+
+    // The wheels roll two meters a turn, and a ratio is for ten turns.
+    rpm_of_wheels = before.speed * 3.0 * F64(engine.gearbox.ratios[before.gear])
+    expect rpm_of_wheels.is_near(F64(engine.gearbox.shift_rpm), 0.5)
+  }
+}

@@ -2,7 +2,7 @@
 // voice as it was when the sound set off, and the pitch falls because that delay shrinks and then
 // grows.
 import ./crank { sample_rate }
-import ./driver { run_seconds }
+import ./driver { car_at, drive, run_seconds }
 import ./engine { Engine }
 import ./filters { LowPass }
 import ./level { Level, ceiling, limit }
@@ -27,6 +27,10 @@ const fade_out_samples = sample_rate
 pub data Recording { left: List<Level>, right: List<Level> } where left.size == right.size
 
 pub fn record(engine: Engine, setback: Setback) -> Recording {
+  claim before sound_at_car(sounded, trip) {
+    sounded == engine and identical(trip.cars, drive(engine))
+  }
+
   trip = Trip(engine, setback)
   source = sound_at_car(engine, trip)
   (left, right) = (sound_at_ear(source, trip, -1.0), sound_at_ear(source, trip, 1.0))
@@ -45,6 +49,15 @@ pub fn outline(levels: [Level], parts: Int) -> List<F64> {
 fn seconds_at(sample: Int) -> F64 { F64(sample) / F64(sample_rate) }
 
 fn sound_at_car(engine: Engine, trip: Trip) -> List<F64> {
+  claim before Voice.new(voiced) { voiced == engine }
+  claim if succeeds { Voice.next.calls.size == sample_count }
+
+  // Each sample is made at the engine speed and the throttle that the driver has at that instant.
+  claim before Voice.next(_, rpm, throttle) {
+    car = car_at(trip.cars, F64(Voice.next.calls.size) / F64(sample_rate))
+    rpm == car.rpm and identical(throttle, car.throttle)
+  }
+
   var voice = Voice(engine)
   List.filled_by(sample_count, sample => {
     car = trip.car(seconds_at(sample))

@@ -17,8 +17,22 @@ fn strength_at(levels: [Level], hertz: Int) -> F64 {
   real.hypot(imaginary)
 }
 
-fn strongest_note(levels: [Level]) -> Int? {
-  List.filled_by(200, at => 200 + at).max_by(hertz => strength_at(levels, hertz))
+fn strongest_note(levels: [Level], below: Int = 400) -> Int? {
+  List.filled_by(below - 200, at => 200 + at).max_by(hertz => strength_at(levels, hertz))
+}
+
+// The note in the twentieth of a second around a time.
+fn note_at(levels: [Level], seconds: F64) -> F64 {
+  middle = (seconds * 44_100.0).to_int_clamped()
+  F64(strongest_note(levels[middle - 1100..middle + 1100], below: 750) else 0)
+}
+
+// Its note is a tenth of its rpm, so 600 Hz when the driver shifts. The cruiser's own pipes would
+// cancel that note.
+fn four_speed() -> Engine {
+  var engine = Engine { ..cruiser(), right_tailpipe: 30, gearbox: Gearbox([120, 80, 60, 50], 6000) }
+  for edit cylinder in engine.cylinders { cylinder.header = 20 }
+  engine
 }
 
 fn volume(levels: [Level]) -> Int { levels.sum(level => Int(level).abs()) / levels.size }
@@ -27,6 +41,36 @@ test "a 300 Hz engine at 25 m/s is heard at 324 Hz as it comes, and 280 Hz as it
   recording = record(cruiser(), 4)
   expect strongest_note(second(recording.left, 5)) == 324
   expect strongest_note(second(recording.right, 11)) == 280
+}
+
+test "each gear change drops the recorded pitch by the step between the gears" {
+  trip = Trip(four_speed(), 4)
+  left = record(four_speed(), 4).left
+  expect trip.shift_times().size == 3
+
+  // The engine fires three times for each meter, times the gear's ratio.
+  firings_per_meter = [36.0, 24.0, 18.0, 15.0]
+  for at, shifted in trip.shift_times() {
+    for (sent, gear) in [(shifted - 0.05, at), (shifted + 0.2, at + 1)] {
+      speed = trip.car(sent).speed
+      hertz = speed * firings_per_meter[gear] * 343.0 / (343.0 - speed)
+      heard = sent + trip.distance(trip.listener, sent) / 343.0
+      expect (note_at(left, heard) / hertz).is_near(1.0, 0.02)
+    }
+  }
+}
+
+test "the recorded pitch is the one that the page shows, all the way through the gears" {
+  trip = Trip(four_speed(), 10)
+  recording = record(four_speed(), 10)
+  for quarter in 8..52 {
+    seconds = F64(quarter) / 4.0
+    heard = trip.heard(seconds)
+    shown = F64(heard.car.rpm) / 10.0 * heard.pitch_ratio
+    for ear in [recording.left, recording.right] {
+      expect (note_at(ear, seconds) / shown).is_near(1.0, 0.02)
+    }
+  }
 }
 
 test "nothing is heard until the first sound has crossed the air" {

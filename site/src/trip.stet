@@ -21,6 +21,8 @@ pub data Spot { along: F64, aside: F64 }
 pub data Trip { cars: List<Car>, listener: Spot }
 
 pub fn Trip.new(engine: Engine, setback: Setback) -> Trip {
+  claim identical(result.cars, drive(engine))
+
   cars = drive(engine)
   listener = Spot { along: car_at(cars, passing_time).position, aside: F64(setback) }
   Trip { cars, listener }
