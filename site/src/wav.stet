@@ -7,7 +7,20 @@ const bytes_per_frame = 2 * channels
 const plain_samples = 1
 
 pub fn encode(recording: Recording) -> List<u8> {
+  // After its header, the file holds just the recording's samples, left and right by turns.
+  claim result.size == 44 + 4 * recording.left.size
+  claim every at, left in recording.left {
+    holds(result, 44 + 4 * at, left) and holds(result, 46 + 4 * at, recording.right[at])
+  }
+
   chunk("RIFF", concat(["WAVE", chunk("fmt ", format()), chunk("data", frames(recording))]))
+}
+
+// Whether two bytes are this sample, in two's complement with the low byte first.
+spec fn holds(bytes: [u8], at: Int, sample: Int) -> Bool {
+  0 <= at < bytes.size - 1
+    and Int(bytes[at]) + 256 * Int(bytes[at + 1])
+      == if sample < 0 { sample + 65_536 } else { sample }
 }
 
 fn chunk(name: Str, body: [u8]) -> List<u8> {
