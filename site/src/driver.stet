@@ -38,6 +38,18 @@ pub fn drive(engine: Engine) -> List<Car> {
     result[at].gear == before.gear + (if is_due and before.shift_steps_left == 0 { 1 } else { 0 })
   }
 
+  // A shift is under way only for the 0.12 s after a gear change, so that excuse can't last.
+  claim result[0].shift_steps_left == 0 and every at in 1..result.size {
+    before = result[at - 1]
+    steps_left = if result[at].gear != before.gear {
+      12
+    } else {
+      max(before.shift_steps_left - 1, 0)
+    }
+
+    result[at].shift_steps_left == steps_left
+  }
+
   // The engine is never over-revved, or put in a gear that it hasn't got.
   claim every car in result {
     car.rpm <= gearbox.shift_rpm and car.gear < gearbox.ratios.size

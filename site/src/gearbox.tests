@@ -38,5 +38,6 @@ test "there are always from one to seven gears" {
 test "gears that are missing or out of order aren't read" {
   expect json.try_decode<Gearbox>(`{"ratios":[90,60],"shift_rpm":6000}`) == with_ratios([90, 60])
   expect json.try_decode<Gearbox>(`{"ratios":[60,90],"shift_rpm":6000}`) is none
+  expect json.try_decode<Gearbox>(`{"ratios":[60,60],"shift_rpm":6000}`) is none
   expect json.try_decode<Gearbox>(`{"ratios":[],"shift_rpm":6000}`) is none
 }
