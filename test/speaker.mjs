@@ -34,6 +34,15 @@ async function listen() {
     return Math.abs(strongest - hertz) < 6;
   }
 
+  // An engine that's only sweeping through a note doesn't stay on it for half a second.
+  function holdsNote(hertz) {
+    let since = meter.context.currentTime;
+    return () => {
+      if (!isStrongestNote(hertz)) since = meter.context.currentTime;
+      return meter.context.currentTime - since > 0.5;
+    };
+  }
+
   const report = [];
   async function until(what, isSo) {
     const start = performance.now();
@@ -60,6 +69,10 @@ async function listen() {
   await press("V10", "it becomes a V10, with 750 firings a second on each side", () => isStrongestNote(750));
   await press("Drive past", "the drive takes over", () => peak() > 0.05 && !isStrongestNote(750));
   await press("Run it live", "the live engine takes over", () => isStrongestNote(750));
+
+  // That's 16,457 rpm. Much lower, and the pipes' own notes would be stronger than the firings'.
+  slide("Pedal", 90);
+  await until("an eased pedal settles at 686 firings a second", holdsNote(686));
   await press("Switch off", "it's silent again", () => peak() < 0.0001);
   return report.join("\n");
 }
