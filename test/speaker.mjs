@@ -70,9 +70,9 @@ async function listen() {
   await press("Drive past", "the drive takes over", () => peak() > 0.05 && !isStrongestNote(750));
   await press("Run it live", "the live engine takes over", () => isStrongestNote(750));
 
-  // That's 16,457 rpm. Much lower, and the pipes' own notes would be stronger than the firings'.
-  slide("Pedal", 90);
-  await until("an eased pedal settles at 686 firings a second", holdsNote(686));
+  // That's 17,228 rpm. Much lower, and the pipes' own notes would be stronger than the firings'.
+  slide("Pedal", 95);
+  await until("an eased pedal settles at 718 firings a second", holdsNote(718));
   await press("Switch off", "it's silent again", () => peak() < 0.0001);
   return report.join("\n");
 }
