@@ -18,15 +18,40 @@ The listener always stands where the car will be after eight seconds. The sound 
 
 ## The rules that it keeps
 
-**Each cylinder fires exactly once per engine cycle.** This is proved of the crank (crank.stet), at any engine speed, and even if the engine is rebuilt while it runs, since new angles wait for the next cycle. That each firing then becomes one pulse in the right pipe at the right time is only tested.
+**Each cylinder fires exactly once per engine cycle.**
+- Proved: in each cycle, the crank fires each cylinder once, at its angle, and that cylinder's header is given one pulse on that very sample (crank.stet, voice.stet). This holds at any engine speed, and even if the engine is rebuilt while it runs, since new angles wait for the next cycle.
+- Only tested: that each pulse is strong enough to hear, and gets through the pipes. Tests count the pulses that come out of every header, from 650 to 18,000 rpm.
 
-**The driver shifts up only at the chosen engine speed, and while a higher gear remains.** This is proved of every step of every run (driver.stet). It's also proved that the driver does shift then, unless the last shift is still under way, and never over-revs the engine or skips a gear. That the car gathers enough speed to need a shift is only tested.
+**The driver shifts up only at the chosen engine speed, and while a higher gear remains.**
+- Proved, of every step of every run (driver.stet). It's also proved that the driver does shift then, except in the 0.12 s that the last shift takes, and never over-revs the engine or skips a gear. A higher gear always has a smaller ratio (gearbox.stet).
+- Only tested: that the car gathers enough speed to need a shift, and that its wheels then match its engine.
 
-**No pipe setting can take the sound beyond a fixed level,** which is half of full scale. A recording is made of a type that can't hold a louder sample, and the limiter is proved to give such a sample for any number at all (level.stet). The same limit is proved of every sample of the live engine (bench.stet). A pipe's echoes are proved to stay in range without being clipped (pipe.stet). It's only tested that the sound isn't silence, that the WAV holds the recording's samples, and that just one sound plays at a time. How loud that level is in your ears depends on your volume control.
+**No pipe setting can take the sound beyond a fixed level,** which is half of full scale.
+- Proved: no sample is louder in a recording (level.stet), in the samples that are handed to the browser to play it (app.stet), or in the live engine (bench.stet). The WAV holds just the recording's samples (wav.stet), and a pipe's echoes stay in range without being clipped (pipe.stet). The compiler lets only speaker.stet use the browser's audio.
+- Only tested: speaker.stet's calls to the browser, which a claim can't name. So it's tests that show that they add no gain, and play one sound at a time. The same goes for the WAV's header, and for the sound's not being silence.
+- How loud that level is in your ears depends on your volume control.
 
-It's proved, too, that a higher gear always has a smaller ratio (gearbox.stet).
+**The recording follows the driver.**
+- Proved: each sample of the sound at the car is made at the driver's engine speed and throttle for that instant (recording.stet).
+- Only tested: the pitch that comes of it, through every gear change, and the travel delay and the falling pitch, against figures worked out by hand. So is the live engine's following its pedal. Between two of the driver's steps, the engine speed is proved to lie between theirs, but its exact value and the throttle are only tested.
 
-The rest isn't proved. Tests compare the travel delay and the falling pitch with figures worked out by hand, in the samples themselves. Page tests work the controls and read back the figures and drawings, and test/speaker.mjs measures what the built page sends to Chromium's speakers. The sound has been checked by measurement, and not yet by ear.
+**The car goes from left to right.**
+- Proved: the left channel is handed only the recording's left samples, and the right only its right (speaker.stet).
+- Only tested: that the left is the louder as the car comes, and that both reach the speakers.
+
+**The sound keeps time with the picture.**
+- Proved: given how far the sound has got, the next frame's time is within 0.05 s of it, or else stands still until the sound catches up (pacing.stet). So the car waits for speakers that are slow to wake.
+- Only tested: working out how far the sound has got, and starting it at the right place.
+
+The rest isn't proved. Page tests work the controls and read back the figures and drawings. They can't hear, so three scripts measure what the built page sends to Chromium's speakers, on the real clock. The sound has been checked by measurement, and not yet by ear.
+
+| Script | What it checks |
+|-|-|
+| test/drive.mjs | A whole drive is the saved WAV, sample for sample, from left to right and within the safe level. |
+| test/timing.mjs | The sound and the picture agree after a slow start, a pause, a move along the tape, a stall and a change of engine. |
+| test/speaker.mjs | The live engine has the right note and a safe level, and only one sound plays at a time. |
+
+To check all of this, run:
 
     stet prove --thorough
     stet test --thorough --scripts
@@ -40,7 +65,7 @@ All of these are in site/src.
 | What an engine is | engine, gearbox, classics, link |
 | Its voice | crank, pipe, filters, voice, level, bench, traces |
 | The trip past the listener | driver, trip, recording, wav |
-| The page's state | workshop, garage, player, speaker |
+| The page's state | workshop, garage, player, pacing, speaker |
 | What's drawn | app, views/, plot, words |
 
 The page uses Stet's look, icons, tabs, toasts, tooltips, shortcuts, sortable and undo. It leaves out data_table, since the lists of cylinders and gears are short forms, with nothing to sort or filter.
