@@ -1,4 +1,6 @@
 import test_tabs { BrowserTab, css, open_tab }
+import ./engine { Name }
+import ./examples { firing_at }
 
 with test_tabs
 
@@ -52,6 +54,20 @@ test "a link carries an engine to a friend, who can still get their own back" {
   friend.click("Undo")
   friend.reload()
   expect friend.value("Name") == "Potato Potato"
+}
+
+fn link_to(name: Name) -> Text {
+  "/?engine={link.encode(Engine { ..firing_at([0, 360]), name })}"
+}
+
+test "a link that's opened in a new tab doesn't destroy the engine that's being worked on" {
+  tab = open_tab("/")
+  tab.type("Name", "Mole")
+  tab.click("Add a cylinder")
+  open_tab(link_to("Gift")).close()
+  expect tab.value("Name") == "Gift" and kept(tab) == ["Mole"]
+  tab.click("Mole")
+  expect tab.is_visible("9 cylinders")
 }
 
 test "a link that's been cut short is reported, and changes nothing" {
