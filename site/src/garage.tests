@@ -83,3 +83,30 @@ test "the workshop still works when the browser can't save" {
   tab.click("Add a cylinder")
   expect tab.is_visible("3 cylinders")
 }
+
+type Step = work | keep_it | reload | follow_link | follow_link_in_new_tab
+type Steps = List<Step> where it.size <= 8
+
+test "however links are opened, each engine that one replaced is there afterward" (steps: Steps) {
+  set_time_limit(2m)
+  tab = open_tab("/")
+  var unfinished: Text? = none, replaced = List<Text>()
+  for at, step in steps {
+    match step {
+      :work => tab.type("Name", "Mine {at}")
+      :keep_it => if tab.is_visible("Keep it") { tab.click("Keep it") }
+      :reload => tab.reload()
+      :follow_link => tab.visit(link_to("Gift {at}"))
+      :follow_link_in_new_tab => open_tab(link_to("Gift {at}")).close()
+    }
+
+    if step == :work { unfinished = "Mine {at}" }
+    if step is :follow_link | :follow_link_in_new_tab {
+      expect tab.value("Name") == "Gift {at}"
+      if unfinished.take() is some(name) { replaced.push(name) }
+    }
+  }
+
+  tab.reload()
+  for name in replaced { expect kept(tab).count(label => label == name) == 1 }
+}
