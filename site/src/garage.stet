@@ -44,9 +44,19 @@ pub action copy_link() {
   }
 }
 
+// Undo can't be trusted with the engine that a link replaces, since its steps end with the tab, or
+// with the next link.
+fn make_room_for(arriving: Engine) {
+  current = workshop.engine
+  if current == arriving or workshop.classic is not none or @engines.has(current) { return }
+  keep(current)
+  toasts.show("{words.title(current.name)} has been moved to your garage.")
+}
+
 task open_link {
   text = router.query("engine") else return
   if link.decode(text) is some(engine) {
+    make_room_for(engine)
     workshop.load(engine)
   } else {
     toasts.show("That link's engine couldn't be read.", kind: :error)

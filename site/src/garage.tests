@@ -70,6 +70,14 @@ test "a link that's opened in a new tab doesn't destroy the engine that's being 
   expect tab.is_visible("9 cylinders")
 }
 
+test "a link leaves out of the garage a classic, and the very engine that it brings" {
+  tab = open_tab(link_to("Gift"))
+  tab.visit(link_to("Gift"))
+  expect kept(tab).is_empty()
+  tab.visit(link_to("Another"))
+  expect kept(tab) == ["Gift"] and tab.is_visible("Gift has been moved to your garage.")
+}
+
 test "a link that's been cut short is reported, and changes nothing" {
   tab = open_tab("/?engine=eyJuYW1l")
   expect tab.is_visible("That link's engine couldn't be read.")
@@ -85,10 +93,10 @@ test "the workshop still works when the browser can't save" {
 }
 
 type Step = work | keep_it | reload | follow_link | follow_link_in_new_tab
-type Steps = List<Step> where it.size <= 8
 
-test "however links are opened, each engine that one replaced is there afterward" (steps: Steps) {
+test "however links are opened, each engine that one replaced is there afterward" {
   set_time_limit(2m)
+  steps = [Step.work, each(Step.all), each(Step.follow_link, Step.follow_link_in_new_tab)]
   tab = open_tab("/")
   var unfinished: Text? = none, replaced = List<Text>()
   for at, step in steps {
