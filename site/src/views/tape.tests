@@ -70,6 +70,16 @@ test "a recording that's saved straight after a change is of the new engine and 
   expect is_same
 }
 
+test "choosing another engine while a recording is being saved doesn't change what's saved" {
+  set_time_limit(2m)
+  tab = open_with(cruiser())
+  tab.click("V-twin")
+  tab.click("Save recording")
+  tab.click("Single")
+  wait(1s)
+  expect tab.downloads().map(file => file.name) == ["potato-potato.wav"]
+}
+
 test "the left ear is drawn above the middle, and is the louder only until the car has passed" {
   set_time_limit(2m)
   tab = open_with(cruiser())
