@@ -80,6 +80,32 @@ test "choosing another engine while a recording is being saved doesn't change wh
   expect tab.downloads().map(file => file.name) == ["potato-potato.wav"]
 }
 
+type Step = choose | rename | stand_back | undo | save
+
+test "each press of Save recording saves what was shown at that moment, whatever is done next" {
+  set_time_limit(2m)
+  tab = open_with(cruiser())
+  tab.click("V-twin")
+  tab.type("From the road", "25")
+  tab.click("Save recording")
+  next = each(Step.all)
+  match next {
+    :choose => tab.click("Single")
+    :rename => tab.type("Name", "Mole")
+    :stand_back => tab.type("From the road", "60")
+    :undo => tab.click("Undo")
+    :save => tab.click("Save recording")
+  }
+
+  wait(1s)
+  expected = wav.encode(record(Classic.v_twin.engine(), 25))
+  expect tab.downloads().size == if next == :save { 2 } else { 1 }
+  for file in tab.downloads() {
+    is_same = file.body == expected
+    expect file.name == "potato-potato.wav" and is_same
+  }
+}
+
 test "the left ear is drawn above the middle, and is the louder only until the car has passed" {
   set_time_limit(2m)
   tab = open_with(cruiser())
