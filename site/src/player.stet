@@ -73,8 +73,13 @@ task keep_recording {
 
   // A slider that's being dragged shouldn't start a recording at every notch.
   await sleep(120ms)
+  @recording = await make_recording()
+}
+
+// It's of the engine and the place as they are at the call, whatever changes during the wait.
+pub fn make_recording() -> Recording {
   (engine, meters) = (@unnamed, @setback)
-  @recording = await worker.run(() => record(engine, meters)) else record(engine, meters)
+  await worker.run(() => record(engine, meters)) else record(engine, meters)
 }
 
 // A change to the engine holds the car until there's a new recording, and then it carries on.

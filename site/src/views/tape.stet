@@ -96,13 +96,11 @@ view Playhead() {
   <span class="playhead" style.left="{percent(player.time)}%"></span>
 }
 
-// Just after a change, this waits for the new recording.
+// Just after a change, this makes its own recording. The player's would be dropped at the next.
 action save() {
-  skip if running
+  overlap if running
 
-  await until player.recording is not none
-  bytes = wav.encode(player.recording else return)
-  Files.download(
-    Files.from_bytes("{words.file_stem(workshop.engine.name)}.wav", "audio/wav", bytes)
-  )
+  name = "{words.file_stem(workshop.engine.name)}.wav"
+  recording = player.recording else await player.make_recording()
+  Files.download(Files.from_bytes(name, "audio/wav", wav.encode(recording)))
 }
