@@ -31,6 +31,19 @@ test "an engine that's scrapped by mistake can be brought back" {
   expect kept(tab) == ["Grand Duchess", "Old Thumper"]
 }
 
+test "a double click scraps one engine, and not the one that slides into its place" {
+  tab = open_tab("/")
+  for _ in 0..2 {
+    tab.click("Keep it")
+    tab.click("Add a cylinder")
+  }
+
+  tab.double_click("Scrap Rolling Thunder")
+  expect kept(tab) == ["Rolling Thunder"]
+  tab.click("Rolling Thunder")
+  expect tab.is_visible("9 cylinders")
+}
+
 test "two tabs share a garage, and neither can undo the other's work" {
   (first, second) = (open_tab("/"), open_tab("/"))
   first.click("Single")
