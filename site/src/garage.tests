@@ -1,3 +1,4 @@
+import json
 import test_tabs { BrowserTab, css, open_tab }
 import ./engine { Name }
 import ./examples { firing_at }
@@ -42,6 +43,21 @@ test "a double click scraps one engine, and not the one that slides into its pla
   expect kept(tab) == ["Rolling Thunder"]
   tab.click("Rolling Thunder")
   expect tab.is_visible("9 cylinders")
+}
+
+test "a double click on any cross takes that engine, and touches no other" {
+  set_time_limit(2m)
+  tab = open_tab("/")
+
+  // The next engine's cross, or else its name, slides under the pointer.
+  var names: List<Name> = ["Mole 1", "Mole 2", "A much longer name", "Vole"]
+  tab.store(:local, "garage", json.encode(names.map(name => Engine { ..firing_at([0]), name })))
+  cross = "Scrap {names.remove(each(0..4))}"
+
+  // Pointing needs a layout, and so does sliding.
+  tab.point_at(cross, 12.0, 12.0)
+  tab.double_click(cross)
+  expect kept(tab).join(", ") == names.join(", ") and tab.value("Name") == "Rolling Thunder"
 }
 
 test "two tabs share a garage, and neither can undo the other's work" {
