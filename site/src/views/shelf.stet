@@ -25,7 +25,7 @@ pub view Shelf() {
 view Garage() {
   <div class="shelf garage" role="group" aria-label="Your garage" tabindex="-1">
     <span class="muted">"Your garage"</span>
-    for at, engine in garage.engines key at {
+    for at, engine in garage.engines key engine {
       label = garage.label(at)
       <span>
         <button
