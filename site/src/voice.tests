@@ -121,6 +121,29 @@ test "a cylinder that's taken out and put back brings no old pulse with it" {
   expect arrivals(edit voice, 1) == [1715 + 60, 1715 + 60 + 1764]
 }
 
+test "a header that's stretched while the engine runs doesn't give its last pulse again" {
+  var engine = firing_at([0])
+  engine.cylinders[0].header = 20
+  var voice = Voice(engine), pulses = 0, has_fallen = true
+
+  // This is one cycle at 18,000 rpm. The pulse is long gone by the 120th sample.
+  for sample in 0..294 {
+    if sample == 120 {
+      engine.cylinders[0].header = 160
+      voice.rebuild(engine)
+    }
+
+    _ = voice.next(18_000, 1.0)
+    if voice.header_pressure(0) < 0.0 { has_fallen = true }
+    if voice.header_pressure(0) > 0.15 and has_fallen {
+      pulses += 1
+      has_fallen = false
+    }
+  }
+
+  expect pulses == 1
+}
+
 test "rebuilding an engine as it is, as each frame does, changes nothing" (engine: Engine) {
   var left_alone = Voice(engine), rebuilt = Voice(engine)
   for _ in 0..10 {
