@@ -19,6 +19,33 @@ test "the echoes die away" (length: Length) {
   expect after_one_pulse(length, 10_000)[9000..].all(pressure => pressure.abs() < 0.0001)
 }
 
+// No engine has a shorter pipe, in which an echo would run into its pulse.
+type UsualLength = Int where 20 <= it <= 300
+type Changes = List<(UsualLength, u8)> where it.size <= 6
+
+test "a pulse comes out just once, however its pipe is stretched or shortened" (
+  first: UsualLength,
+  changes: Changes,
+) {
+  var pipe = Pipe(first), heard = List<F64>()
+  for (length, samples) in changes + [(first, 255), (first, 255)] {
+    for _ in 0..samples {
+      pipe.blow(if heard.size < 4 { 1.0 } else { 0.0 })
+      heard.push(pipe.outlet())
+    }
+
+    pipe.length = length
+  }
+
+  // The pulse is 0.375, and no echo is half of that.
+  var pulses = 0
+  for at in 1..heard.size {
+    if heard[at - 1] <= 0.3 and heard[at] > 0.3 { pulses += 1 }
+  }
+
+  expect pulses == 1
+}
+
 test "a pipe that's blown in step with its echoes rings loudly, but levels off" {
   var pipe = Pipe(100), loudest = 0.0
   for sample in 0..50_000 {
