@@ -13,9 +13,15 @@ const memory = 2 * longest_tailpipe + 1
 const inflow = 0.375
 const reflection = 0.6
 
-// `past` is a ring of the pressures that have set off down the pipe.
+// A pipe that's in use slides to a new length. A jump would pass over a pulse that's on its way, or
+// go back for one that has left.
+const samples_to_slide_a_centimeter = 4
+
+// `past` is a ring of the pressures that have set off down the pipe. `reach` is how long the pipe
+// is on its way to `length`, and is none until it's first blown.
 pub type Pipe {
   pub length: Length,
+  reach: Length? = none,
   past: List<Pressure> = List.filled(memory, 0.0),
   now: Int = 0,
   echo: Pressure = 0.0,
@@ -30,12 +36,15 @@ pub fn Pipe.blow(edit self, inlet: Pressure) {
   claim never panics
 
   @now = (@now + 1) % memory
+  var reach = @reach else @length
+  if @now % samples_to_slide_a_centimeter == 0 { reach += (@length - reach).clamp(-1, 1) }
+  @reach = reach
 
   // An open end sends a wave back upside down, and duller than it came.
-  @echo = (@echo + @sent(2 * @length)) / 2.0
+  @echo = (@echo + @sent(2 * reach)) / 2.0
   @past[@now] = inflow * inlet - reflection * @echo
 }
 
-pub fn Pipe.outlet(self) -> Pressure { @sent(@length) }
+pub fn Pipe.outlet(self) -> Pressure { @sent(@reach else @length) }
 
 fn Pipe.sent(self, samples_ago: Int) -> Pressure { @past[(@now + memory - samples_ago) % memory] }

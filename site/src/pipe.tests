@@ -46,6 +46,19 @@ test "a pulse comes out just once, however its pipe is stretched or shortened" (
   expect pulses == 1
 }
 
+test "a pipe has its new length within a thirtieth of a second" (first: Length, second: Length) {
+  var changed = Pipe(first), fresh = Pipe(second)
+  changed.blow(0.0)
+  changed.length = second
+  for _ in 0..1470 { changed.blow(0.0) }
+  for sample in 0..1000 {
+    inlet = if sample == 0 { 1.0 } else { 0.0 }
+    changed.blow(inlet)
+    fresh.blow(inlet)
+    expect changed.outlet() == fresh.outlet()
+  }
+}
+
 test "a pipe that's blown in step with its echoes rings loudly, but levels off" {
   var pipe = Pipe(100), loudest = 0.0
   for sample in 0..50_000 {
