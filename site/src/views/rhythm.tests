@@ -1,4 +1,5 @@
 import test_tabs { BrowserTab, css, open_tab }
+import ../engine { Engine }
 import ../examples { firing_at }
 import ../visits { open_with }
 
@@ -47,6 +48,13 @@ test "the saved drawing is a whole SVG file of the engine that's shown" {
   expect file.name == "tom-&-jerry.svg"
     and svg.starts_with(`<svg xmlns="http://www.w3.org/2000/svg"`)
   expect svg.contains(">Tom &amp; Jerry<") and svg.contains(">315<") and svg.contains(">405<")
+}
+
+test "a name with a word processor's line break still makes a drawing that can be opened" {
+  tab = open_with(Engine { ..firing_at([0]), name: "Red\u{b}Tenor" })
+  tab.click("Save drawing")
+  is_spaced = tab.downloads()[0].text().contains(">Red Tenor<")
+  expect is_spaced
 }
 
 test "a tailpipe changes the drawn voice, but not the pulses that come before it" {
