@@ -12,8 +12,14 @@ pub fn signed(value: F64) -> Text {
 expect kilometers_per_hour(25.0) == "90 km/h"
 expect [1.26, -1.26, -0.01].map(signed) == ["+1.3", "−1.3", "0.0"]
 
+// A paste or a link can bring in characters that an SVG file can't hold, so those become spaces.
 pub fn title(name: Str) -> Text {
-  if name.is_blank() { "Nameless engine" } else { name.trim() }
+  var shown = ""
+  for letter in name.chars {
+    shown.push_char(if letter < ' ' or letter is '\u{fffe}' | '\u{ffff}' { ' ' } else { letter })
+  }
+
+  if shown.is_blank() { "Nameless engine" } else { shown.trim() }
 }
 
 // A browser takes out whatever else a file's name can't hold.
