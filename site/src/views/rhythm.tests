@@ -57,6 +57,16 @@ test "a name with a word processor's line break still makes a drawing that can b
   expect is_spaced
 }
 
+fn title_fits(tab: BrowserTab) -> Bool {
+  (paper, title) =
+    (tab.bounding_box(css("#poster")), tab.bounding_box(css("#poster > rect + text")))
+  title.x + title.width <= paper.x + paper.width
+}
+
+test "a name of wide characters isn't cut off in the drawing" {
+  expect title_fits(open_with(Engine { ..firing_at([0]), name: "🔥".repeat(14) }))
+}
+
 test "a tailpipe changes the drawn voice, but not the pulses that come before it" {
   tab = open_with(firing_at([0]))
   (voice, pulse) = (tab.attribute(css(".voice"), "d"), tab.attribute(css(".trace"), "d"))
