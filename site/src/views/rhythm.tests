@@ -1,3 +1,4 @@
+import json
 import test_tabs { BrowserTab, css, open_tab }
 import ../engine { Engine }
 import ../examples { firing_at }
@@ -65,6 +66,25 @@ fn title_fits(tab: BrowserTab) -> Bool {
 
 test "a name of wide characters isn't cut off in the drawing" {
   expect title_fits(open_with(Engine { ..firing_at([0]), name: "🔥".repeat(14) }))
+}
+
+test "a name of any width fits the drawing, and fits a phone from the garage" {
+  set_time_limit(2m)
+  tab = open_tab("/")
+  tab.resize(340, 800)
+  for letter in ["🔥", "世", "Щ", "W", "@", "m", "H"] {
+    for count in [11, 14, 17, 28] {
+      tab.store(:local, "engine", json.encode(Engine {
+        ..firing_at([0]),
+        name: letter.repeat(count),
+      }))
+
+      expect title_fits(tab)
+    }
+
+    tab.click("Keep it")
+    expect not tab.overflows_horizontally(css("html"))
+  }
 }
 
 test "a tailpipe changes the drawn voice, but not the pulses that come before it" {
