@@ -12,6 +12,7 @@ const faint_ink: Literal = "#6e6270"
 const left = 68.0
 const right = 452.0
 
+const title_width = 432
 const pulses_top = 226.0
 const pulses_height = 216.0
 
@@ -40,7 +41,7 @@ pub view Poster(engine: Engine) {
       x="26"
       y="46"
       font-family="Georgia, serif"
-      font-size={min(28, 480 / @title.char_count())}
+      font-size={title_size(@title)}
       font-style="italic"
       font-weight="bold"
       fill={ink}
@@ -73,6 +74,16 @@ pub view Poster(engine: Engine) {
       stroke-linejoin="round"
     />
   </svg>
+}
+
+// The file may be opened with other fonts, so this goes by the most that a character might need, in
+// tenths of the font's size.
+fn title_size(title: Str) -> Int {
+  tenths = title.char_list().sum(letter => {
+    if letter > '~' or letter is 'M' | 'W' | 'm' | '@' { 13 } else { 9 }
+  })
+
+  min(28, 10 * title_width / tenths)
 }
 
 fn x_of(degrees: Int) -> F64 {

@@ -20,5 +20,9 @@ button[aria-pressed="true"] {
   color: var(--background);
 }
 
-span { display: flex; flex: none }
+span { display: flex; flex: none; max-width: 100% }
+
+/* A long name is cut short, so that its cross stays on a phone's screen. */
+span > [aria-pressed] { display: block; flex: 0 1 auto; min-width: 0; overflow: hidden; text-overflow: ellipsis; white-space: nowrap }
+
 .scrap { padding: 0; background: none; color: var(--muted-foreground) }
