@@ -59,3 +59,11 @@ test "the keys do what the footer says, except while a name is being typed" {
   tab.type("Name", "red")
   expect tab.is_visible("Switch off")
 }
+
+test "holding D starts the drive, and doesn't pause it again" {
+  set_time_limit(2m)
+  tab = open_tab("/")
+  tab.key_down("d")
+  tab.key_repeat("d")
+  expect tab.is_visible("Pause")
+}
