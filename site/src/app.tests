@@ -67,3 +67,24 @@ test "holding D starts the drive, and doesn't pause it again" {
   tab.key_repeat("d")
   expect tab.is_visible("Pause")
 }
+
+test "a key that's held does what one press does, except that Undo goes on undoing" {
+  set_time_limit(2m)
+  tab = open_tab("/")
+  for (key, shown) in [
+    ("d", "Pause"), ("d", "Drive past"), ("r", "Switch off"), ("r", "Run it live"),
+  ] {
+    tab.key_down(key)
+    for _ in 0..3 {
+      tab.key_repeat(key)
+      expect tab.is_visible(shown)
+    }
+
+    tab.key_up(key)
+  }
+
+  for _ in 0..3 { tab.click("Add a cylinder") }
+  tab.key_down("ctrl+z")
+  tab.key_repeat("ctrl+z")
+  expect tab.is_visible("9 cylinders")
+}
