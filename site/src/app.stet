@@ -34,8 +34,8 @@ var keyboard = shortcuts.Listener()
 fn press(key: KeyEvent) {
   shortcut = @keyboard.press(key, commands) else return
   match shortcut {
-    :drive => player.toggle(:driving)
-    :run_live => player.toggle(:revving)
+    :drive => if not key.repeat { player.toggle(:driving) }
+    :run_live => if not key.repeat { player.toggle(:revving) }
     :blip => player.blip()
     :undo => workshop.step_back()
     :redo => workshop.step_forward()

@@ -84,7 +84,8 @@ test "a key that's held does what one press does, except that Undo goes on undoi
   }
 
   for _ in 0..3 { tab.click("Add a cylinder") }
-  tab.key_down("ctrl+z")
-  tab.key_repeat("ctrl+z")
+  tab.key_down("control")
+  tab.key_down("z")
+  tab.key_repeat("z")
   expect tab.is_visible("9 cylinders")
 }
