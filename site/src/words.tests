@@ -13,3 +13,5 @@ test "whatever a name holds, its title can be seen, and can go in an SVG file" {
     if code >= 0x20 and is_xml(letter) { expect title("a{letter}b") == "a{letter}b" }
   }
 }
+
+expect file_stem("...") == "nameless-engine"
