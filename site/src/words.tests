@@ -15,3 +15,9 @@ test "whatever a name holds, its title can be seen, and can go in an SVG file" {
 }
 
 expect file_stem("...") == "nameless-engine"
+
+test "a file's stem is never empty, and never starts with a dot, which a browser would drop" {
+  pieces = ["", ".", " ", "\t", "a"]
+  stem = file_stem(each(pieces) + each(pieces) + each(pieces))
+  expect not stem.is_empty() and not stem.starts_with(".")
+}
