@@ -22,7 +22,12 @@ pub fn title(name: Str) -> Text {
   if shown.is_blank() { "Nameless engine" } else { shown.trim() }
 }
 
-// A browser takes out whatever else a file's name can't hold.
-pub fn file_stem(name: Str) -> Text { title(name).lower_ascii().replace(" ", "-") }
+const dots_and_spaces = ascii_set(". ")
+
+// A browser drops the dots that begin a file's name, even the extension's own. It takes out
+// whatever else the name can't hold.
+pub fn file_stem(name: Str) -> Text {
+  title(title(name).trim_start_chars(dots_and_spaces)).lower_ascii().replace(" ", "-")
+}
 
 expect file_stem(" Red Tenor ") == "red-tenor" and file_stem(" ") == "nameless-engine"
