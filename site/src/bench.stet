@@ -29,6 +29,10 @@ pub type Bench { voice: Voice, car: Car, smooth_rpm: LowPass = LowPass(8.0) }
 pub fn Bench.new(engine: Engine, car: Car) -> Bench { Bench { voice: Voice(engine), car } }
 
 pub fn Bench.follow(edit self, engine: Engine, car: Car) {
+  // A fresh voice would begin its cycle again at every frame.
+  claim Voice.new never called and Voice.rebuild.calls.size == 1
+  claim before Voice.rebuild(_, rebuilt) { rebuilt == engine }
+
   @voice.rebuild(engine)
   @car = car
 }

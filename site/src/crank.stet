@@ -9,7 +9,12 @@ pub const sample_rate = 44_100
 const ticks_per_degree = sample_rate * 60 / 360
 const cycle_ticks = cycle_degrees * ticks_per_degree
 
-fn tick_of(angle: Angle) -> Int { angle * ticks_per_degree }
+fn tick_of(angle: Angle) -> Int {
+  // At 1 rpm, a crank turns six degrees in a second.
+  claim 6 * result == angle * sample_rate
+
+  angle * ticks_per_degree
+}
 
 // In the latest sample, the crank swept this cycle's ticks from `from` up to `to`. `firings` counts
 // the samples of this cycle at which `fires` was true of each cylinder.
@@ -39,13 +44,19 @@ pub fn Crank.new(angles: [Angle]) -> Crank {
 // would fire twice, or not at all.
 pub fn Crank.retime(edit self, angles: [Angle]) { @next_angles = angles }
 
-pub fn Crank.has_ended_cycle(self) -> Bool { @to >= cycle_ticks }
+pub fn Crank.has_ended_cycle(self) -> Bool {
+  // At 1 rpm, two turns take two minutes.
+  claim result == (@to >= 120 * sample_rate)
+
+  @to >= cycle_ticks
+}
 
 // Turns for the time of one sample.
 pub fn Crank.turn(edit self, rpm: Rpm) {
   spec is_new_cycle = old @has_ended_cycle()
   claim @to == old @to + rpm - (if is_new_cycle { cycle_ticks } else { 0 })
   claim @angles == if is_new_cycle { old @next_angles } else { old @angles }
+  claim @next_angles == old @next_angles
   claim every at in 0..@angles.size {
     earlier = if is_new_cycle { 0 } else { (old @firings)[at] }
     @firings[at] == earlier + (if @fires(at) { 1 } else { 0 })

@@ -109,6 +109,7 @@ pub fn Voice.rebuild(edit self, engine: Engine) {
 pub fn Voice.next(edit self, rpm: Rpm, throttle: F64) -> F64 {
   claim Crank.turn.calls.size == 1
   claim before Crank.turn(_, speed) { speed == rpm }
+  claim @crank.next_angles == old @crank.next_angles
 
   if @crank.has_ended_cycle() {
     for edit header in @headers { header.pulse.count = proof_only(0) }
