@@ -7,6 +7,15 @@ Invent an engine, shut your eyes, and hear it race past. The page has no recorde
 
 It's written in Stet, whose pages are experimental. It has been tried only in Chromium.
 
+## Questions for the owner
+
+1. **Should choosing another engine keep the one that you were working on?** Today only Undo has it, so a reload loses it. It could go to the garage, as it does for a link, but then every small experiment would too.
+2. **Should the car drive in silence if the browser's audio never starts?** Today it waits on the line, and nothing says why. It could give up after a few seconds, or show a notice.
+3. **Should a muffler make a recording quieter?** Today it only makes it duller, since every recording has the same peak.
+4. **Should every engine race past?** Today the gears decide, so one very low gear passes at 15 km/h, and its pitch falls by only a third of a semitone. The ranges could be narrower, or the car could have a longer run.
+5. **Should cylinders that share an angle have a firing order?** Today they're listed by number, so dragging one past the other does nothing. The drag could nudge their angles apart.
+6. **Should the garage show what it can when one saved engine is damaged?** Today it looks empty, with no notice, and the browser keeps the old text under "garage.unread". It takes an edit by hand, or a later version with tighter limits, to damage one.
+
 ## Using it
 
 - Pick one of the ten classics, or **Surprise me**, and press **Drive past**.
@@ -20,15 +29,15 @@ The listener always stands where the car will be after eight seconds. The sound 
 ## The rules that it keeps
 
 **Each cylinder fires exactly once per engine cycle.**
-- Proved: in each cycle, the crank fires each cylinder once, at its angle, and that cylinder's header is given one pulse on that very sample (crank.stet, voice.stet). This holds at any engine speed, and even if the engine is rebuilt while it runs, since new angles wait for the next cycle.
-- Only tested: that each pulse is strong enough to hear, and gets through the pipes. Tests count the pulses that come out of every header, from 650 to 18,000 rpm.
+- Proved: in each cycle, the crank fires each cylinder once, at its angle, and that cylinder's header is given one pulse on that very sample (crank.stet, voice.stet). This holds at any engine speed, and even if the engine is rebuilt while it runs, since new angles wait for the next cycle (bench.stet).
+- Only tested: that each pulse is strong enough to hear, and comes out of the pipes just once. Tests count the pulses that come out of every header, from 650 to 18,000 rpm, and out of a pipe whose length is being changed.
 
 **The driver shifts up only at the chosen engine speed, and while a higher gear remains.**
 - Proved, of every step of every run (driver.stet). It's also proved that the driver does shift then, except in the 0.12 s that the last shift takes, and never over-revs the engine or skips a gear. A higher gear always has a smaller ratio (gearbox.stet).
 - Only tested: that the car gathers enough speed to need a shift, and that its wheels then match its engine.
 
 **No pipe setting can take the sound beyond a fixed level,** which is half of full scale.
-- Proved: no sample is louder in a recording (level.stet), in the samples that are handed to the browser to play it (app.stet), or in the live engine (bench.stet). The WAV holds just the recording's samples (wav.stet), and a pipe's echoes stay in range without being clipped (pipe.stet). The compiler lets only speaker.stet use the browser's audio.
+- Proved: no sample is louder in a recording (level.stet), in the samples that are handed to the browser to play it (app.stet), or in the live engine (bench.stet). The WAV holds just the recording's samples (wav.stet), and a pipe's echoes stay in range without being clipped (pipe.stet). The compiler lets only speaker.stet use Web Audio. It wouldn't stop an `<audio>` tag, and the page has none.
 - Only tested: speaker.stet's calls to the browser, which a claim can't name. So it's tests that show that they add no gain, and play one sound at a time. The same goes for the WAV's header, and for the sound's not being silence.
 - How loud that level is in your ears depends on your volume control.
 
