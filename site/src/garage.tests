@@ -107,6 +107,15 @@ test "a link leaves out of the garage a classic, and the very engine that it bri
   expect kept(tab) == ["Gift"] and tab.is_visible("Gift has been moved to your garage.")
 }
 
+test "a link isn't opened if the engine that it would replace can't be saved" {
+  tab = open_tab("/")
+  tab.type("Name", "Mole")
+  tab.set_storage_full(true)
+  tab.visit(link_to("Gift"))
+  expect tab.value("Name") == "Mole"
+  expect tab.is_visible("Your garage has no room for Mole, so the link wasn't opened.")
+}
+
 test "a link that's been cut short is reported, and changes nothing" {
   tab = open_tab("/?engine=eyJuYW1l")
   expect tab.is_visible("That link's engine couldn't be read.")
