@@ -22,7 +22,7 @@ It's written in Stet, whose pages are experimental. It has been tried only in Ch
 - In the workshop, drag cylinders round the dial, stretch the pipes and set the gears. **Run it live** to hear each change as you make it. That needs https, or your own machine.
 - **Save recording** gives 13 seconds of stereo WAV, and **Save drawing** gives the firing rhythm as an SVG.
 - The browser remembers the engine that you're working on. Choosing another replaces it, and Undo brings it back until you reload or make a change in another tab. **Keep it** puts it in your garage.
-- **Copy link** shares an engine. Opening a link first moves your own to the garage, unless it's an unchanged classic.
+- **Copy link** shares an engine. Opening a link first moves your own to the garage, unless it's an unchanged classic. If it can't be saved there, the link isn't opened.
 
 The listener always stands where the car will be after eight seconds. The sound is a sketch of the physics. It fades with distance more gently than real sound does, and every recording is brought to the same peak, so a muffler makes a recording duller but not quieter.
 

@@ -46,18 +46,28 @@ pub action copy_link() {
 
 // Undo can't be trusted with the engine that a link replaces, since its steps end with the tab, or
 // with the next link.
-fn make_room_for(arriving: Engine) {
+fn bring_in(arriving: Engine) {
   current = workshop.engine
-  if current == arriving or workshop.classic is not none or @engines.has(current) { return }
-  keep(current)
-  toasts.show("{words.title(current.name)} has been moved to your garage.")
+  if current != arriving and workshop.classic is none and not @engines.has(current) {
+    title = words.title(current.name)
+    keep(current)
+    if @saved.has_failed {
+      return toasts.show(
+        "Your garage has no room for {title}, so the link wasn't opened.",
+        kind: :error,
+      )
+    }
+
+    toasts.show("{title} has been moved to your garage.")
+  }
+
+  workshop.load(arriving)
 }
 
 task open_link {
   text = router.query("engine") else return
   if link.decode(text) is some(engine) {
-    make_room_for(engine)
-    workshop.load(engine)
+    bring_in(engine)
   } else {
     toasts.show("That link's engine couldn't be read.", kind: :error)
   }
