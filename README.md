@@ -12,7 +12,7 @@ It's written in Stet, whose pages are experimental. It has been tried only in Ch
 1. **Should choosing another engine keep the one that you were working on?** Today only Undo has it, so a reload loses it. It could go to the garage, as it does for a link, but then every small experiment would too.
 2. **Should the car drive in silence if the browser's audio never starts?** Today it waits on the line, and nothing says why. It could give up after a few seconds, or show a notice.
 3. **Should a muffler make a recording quieter?** Today it only makes it duller, since every recording has the same peak.
-4. **Should every engine race past?** Today the gears decide, so one very low gear passes at 15 km/h, and its pitch falls by only a third of a semitone. The ranges could be narrower, or the car could have a longer run.
+4. **Should every engine race past?** Today the gears decide, so the slowest passes at 15 km/h, and its pitch falls by less than half a semitone. The ranges could be narrower, or the car could have a longer run.
 5. **Should cylinders that share an angle have a firing order?** Today they're listed by number, so dragging one past the other does nothing. The drag could nudge their angles apart.
 6. **Should the garage show what it can when one saved engine is damaged?** Today it looks empty, with no notice, and the browser keeps the old text under "garage.unread". It takes an edit by hand, or a later version with tighter limits, to damage one.
 
