@@ -2,6 +2,7 @@ import json
 import test_tabs { BrowserTab, css, open_tab }
 import ./engine { Name }
 import ./examples { firing_at }
+import ./visits { open_with }
 
 with test_tabs
 
@@ -155,4 +156,28 @@ test "however links are opened, each engine that one replaced is there afterward
 
   tab.reload()
   for name in replaced { expect kept(tab).count(label => label == name) == 1 }
+}
+
+fn stored(tab: BrowserTab, key: Str) -> Text { tab.stored(:local, key) else "" }
+
+fn named(name: Name) -> Text { json.encode(Engine { ..firing_at([0]), name }) }
+
+test "a damaged engine is counted and left in storage, and the others are still shown" {
+  set_time_limit(2m)
+  tab = open_with(firing_at([0]))
+  for name in ["One", "Two", "Three"] {
+    tab.type("Name", name)
+    tab.click("Keep it")
+  }
+
+  damaged = named("Two").replace(`"muffler":20`, `"muffler":101`)
+  tab.store(:local, "garage", stored(tab, "garage").replace(named("Two"), damaged))
+  tab.reload()
+  expect kept(tab) == ["One", "Three"] and tab.is_visible("1 engine couldn't be read.")
+
+  tab.type("Name", "Four")
+  tab.click("Keep it")
+  tab.click("Scrap One")
+  tab.reload()
+  expect kept(tab) == ["Three", "Four"] and stored(tab, "garage").contains(damaged)
 }
