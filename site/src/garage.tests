@@ -181,3 +181,49 @@ test "a damaged engine is counted and left in storage, and the others are still 
   tab.reload()
   expect kept(tab) == ["Three", "Four"] and stored(tab, "garage").contains(damaged)
 }
+
+type Damage = out_of_range | wrong_kind | stray_letter | lost_quote | lost_start | lost_end
+
+fn Damage.done_to(self, text: Str) -> Text {
+  match self {
+    :out_of_range => text.replace("[120,80", "[80,120")
+    :wrong_kind => "null"
+    :stray_letter => text.replace(":20", ":2o")
+    :lost_quote => text.replace(`"muffler"`, `"muffler`)
+    :lost_start => text[5..]
+    :lost_end => text[..text.size - 30]
+  }
+}
+
+test "whatever the damage, and wherever it is, it hides no other engine and is never dropped" {
+  set_time_limit(2m)
+  damage = each(Damage.all)
+  tab = open_with(firing_at([0]))
+  for at in 0..3 {
+    var names: List<Name> = ["One", "Two", "Three"]
+    var texts = names.map(name => named(name))
+    texts[at] = damage.done_to(named(names.remove(at)))
+    tab.store(:local, "garage", "[{texts.join(",")}]")
+    expect kept(tab).join(" ") == names.join(" ")
+
+    tab.click("Keep it")
+    tab.click("Scrap {names[0]}")
+    expect kept(tab) == [names[1], "Test"] and tab.is_visible("1 engine couldn't be read.")
+    expect stored(tab, "garage").contains(texts[at])
+  }
+}
+
+test "a garage that can't be read at all says so, and its text outlasts what's kept later" {
+  set_time_limit(2m)
+  text = each("Not a garage", `{"engines":3}`, `[{"name":"One","cyl`)
+  tab = open_with(firing_at([0]))
+  tab.store(:local, "garage", text)
+  tab.reload()
+  expect tab.is_visible("What's saved here couldn't be read.")
+
+  tab.click("Keep it")
+  tab.reload()
+  expect kept(tab) == ["Test"] and tab.is_visible("1 engine couldn't be read.")
+  tab.click("Scrap Test")
+  expect stored(tab, "garage").contains(text)
+}
