@@ -14,7 +14,6 @@ It's written in Stet, whose pages are experimental. It has been tried only in Ch
 3. **Should a muffler make a recording quieter?** Today it only makes it duller, since every recording has the same peak.
 4. **Should every engine race past?** Today the gears decide, so the slowest passes at 15 km/h, and its pitch falls by less than half a semitone. The ranges could be narrower, or the car could have a longer run.
 5. **Should cylinders that share an angle have a firing order?** Today they're listed by number, so dragging one past the other does nothing. The drag could nudge their angles apart.
-6. **Should the garage show what it can when one saved engine is damaged?** Today it looks empty, with no notice, and the browser keeps the old text under "garage.unread". It takes an edit by hand, or a later version with tighter limits, to damage one.
 
 ## Using it
 
@@ -23,6 +22,7 @@ It's written in Stet, whose pages are experimental. It has been tried only in Ch
 - **Save recording** gives 13 seconds of stereo WAV, and **Save drawing** gives the firing rhythm as an SVG.
 - The browser remembers the engine that you're working on. Choosing another replaces it, and Undo brings it back until you reload or make a change in another tab. **Keep it** puts it in your garage.
 - **Copy link** shares an engine. Opening a link first moves your own to the garage, unless it's an unchanged classic. If it can't be saved there, the link isn't opened.
+- If a stored engine is damaged, the garage shows the others, and says how many couldn't be read, or that none of its text could. What can't be read stays in the browser's storage, whatever you keep or scrap. Where the damage hides how many engines there were, a stretch of it counts as one.
 
 The listener always stands where the car will be after eight seconds. The sound is a sketch of the physics. It fades with distance more gently than real sound does, and every recording is brought to the same peak, so a muffler makes a recording duller but not quieter.
 
@@ -53,6 +53,10 @@ The listener always stands where the car will be after eight seconds. The sound 
 - Proved: given how far the sound has got, the next frame's time is within 0.05 s of it, or else stands still until the sound catches up (pacing.stet). So the car waits for speakers that are slow to wake.
 - Only tested: working out how far the sound has got, and starting it at the right place.
 
+**One unreadable engine never hides or destroys another.**
+- Proved: keeping an engine drops nothing else from the garage, readable or not, and scrapping one drops only that one (row.stet).
+- Only tested: finding the engines in damaged text, and writing the rest back. Tests damage each character of an engine in turn, and cut a list short at every length.
+
 The rest isn't proved. Page tests work the controls and read back the figures and drawings. They can't hear, so three scripts measure what the built page sends to Chromium's speakers, on the real clock. The sound has been checked by measurement, and not yet by ear.
 
 | Script | What it checks |
@@ -75,7 +79,7 @@ All of these are in site/src.
 | What an engine is | engine, gearbox, classics, link |
 | Its voice | crank, pipe, filters, voice, level, bench, traces |
 | The trip past the listener | driver, trip, recording, wav |
-| The page's state | workshop, garage, player, pacing, speaker |
+| The page's state | workshop, garage, row, player, pacing, speaker |
 | What's drawn | app, views/, plot, words |
 
 The page uses Stet's look, icons, tabs, toasts, tooltips, shortcuts, sortable and undo. It leaves out data_table, since the lists of cylinders and gears are short forms, with nothing to sort or filter.

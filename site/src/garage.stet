@@ -5,31 +5,36 @@ import storage
 import widgets/toasts
 import ./engine { Engine }
 import ./link
+import ./row { Row }
 import ./words
 import ./workshop
 
-live saved = storage.slot("garage", List<Engine>())
+// The slot holds the text as it is, since one damaged engine would make a whole list unreadable.
+live saved = storage.slot("garage", "", from_text: found_text, to_text: same_text)
 
-pub live engines = @saved.value
+pub live parked = Row.read(@saved.value)
 
-pub fn keep(engine: Engine) {
-  @saved.change(it => if not it.has(engine) { it.push(engine) })
+fn found_text(text: Str) -> Text? { text }
+
+fn same_text(text: Text) -> Text { text }
+
+fn change(apply: pure fn(edit Row)) {
+  @saved.change(text => {
+    var row = Row.read(text)
+    apply(edit row)
+    text = row.text()
+  })
 }
+
+pub fn keep(engine: Engine) { change(it => it.add(engine)) }
 
 pub action scrap(engine: Engine) {
   overlap if running
 
-  @saved.change(it => it.retain(other => other != engine))
+  change(it => it.remove(engine))
   if await toasts.show_with_button("{words.title(engine.name)} was scrapped.", "Bring it back") {
     keep(engine)
   }
-}
-
-// Engines that share a name are numbered, since keeping one never replaces another.
-pub fn label(at: Size) -> Text {
-  title = words.title(@engines[at].name)
-  earlier = @engines[..at].count(other => words.title(other.name) == title)
-  if earlier == 0 { title } else { "{title} ({earlier + 1})" }
 }
 
 pub action copy_link() {
@@ -48,7 +53,7 @@ pub action copy_link() {
 // with the next link.
 fn bring_in(arriving: Engine) {
   current = workshop.engine
-  if current != arriving and workshop.classic is none and not @engines.has(current) {
+  if current != arriving and workshop.classic is none and not @parked.has(current) {
     title = words.title(current.name)
     keep(current)
     if @saved.has_failed {

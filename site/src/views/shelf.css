@@ -26,3 +26,5 @@ span { display: flex; flex: none; max-width: 100% }
 span > [aria-pressed] { display: block; flex: 0 1 auto; min-width: 0; overflow: hidden; text-overflow: ellipsis; white-space: nowrap }
 
 .scrap { padding: 0; background: none; color: var(--muted-foreground) }
+
+p { margin: 0; font-size: 0.88rem }

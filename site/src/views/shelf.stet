@@ -2,6 +2,7 @@
 import icons { Icon }
 import ../classics { Classic, dream_up }
 import ../garage
+import ../row { Row }
 import ../workshop
 
 pub view Shelf() {
@@ -19,14 +20,16 @@ pub view Shelf() {
       <Icon name={icons.dices}/>"Surprise me"
     </button>
   </div>
-  if not garage.engines.is_empty() { <Garage/> }
+  if not garage.parked.is_empty() { <Garage/> }
 }
 
 view Garage() {
+  live engines = garage.parked.engines()
+
   <div class="shelf garage" role="group" aria-label="Your garage" tabindex="-1">
     <span class="muted">"Your garage"</span>
-    for at, engine in garage.engines key engine {
-      label = garage.label(at)
+    for at, engine in @engines key engine {
+      label = row.label(@engines, at)
       <span>
         <button
           class="small"
@@ -40,5 +43,16 @@ view Garage() {
         </button>
       </span>
     }
+    <Unreadable stored={garage.parked}/>
   </div>
+}
+
+view Unreadable(stored: Row) {
+  live count = stored.unreadable_count()
+
+  if stored.is_illegible {
+    <p class="warning">"What's saved here couldn't be read."</p>
+  } else if @count > 0 {
+    <p class="warning">"{@count.with_noun("engine", "engines")} couldn't be read."</p>
+  }
 }
