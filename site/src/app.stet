@@ -2,6 +2,7 @@
 import widgets/shortcuts { Command }
 import widgets/toasts
 import widgets/tooltips
+import ./garage
 import ./player
 import ./speaker { AudioClock, BrowserAudioClock }
 import ./views/controls { Controls }
@@ -18,6 +19,9 @@ with AudioClock = BrowserAudioClock {}
 claim before speaker.fill_channel(_, _, samples) {
   every sample in samples { sample.abs() <= 0.5 }
 }
+
+// The workshop's engine is only edited, or replaced by the two functions that must look after it.
+claim never uses workshop.load except [workshop.change, workshop.adjust, garage.choose, garage.bring_in]
 
 type Shortcut = drive | run_live | blip | undo | redo
 

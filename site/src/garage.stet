@@ -37,6 +37,8 @@ pub action scrap(engine: Engine) {
   }
 }
 
+pub fn choose(next: Engine) { workshop.load(next) }
+
 pub action copy_link() {
   skip if running
 

@@ -11,12 +11,12 @@ pub view Shelf() {
       <button
         class="small"
         aria-pressed={workshop.classic == classic}
-        on.click={workshop.load(classic.engine())}
+        on.click={garage.choose(classic.engine())}
       >
         {classic.label}
       </button>
     }
-    <button class="small" on.click={workshop.load(dream_up(Random.below(1_000_000_000)))}>
+    <button class="small" on.click={garage.choose(dream_up(Random.below(1_000_000_000)))}>
       <Icon name={icons.dices}/>"Surprise me"
     </button>
   </div>
@@ -34,7 +34,7 @@ view Garage() {
         <button
           class="small"
           aria-pressed={workshop.engine == engine}
-          on.click={workshop.load(engine)}
+          on.click={garage.choose(engine)}
         >
           {label}
         </button>
