@@ -1,7 +1,8 @@
 // Well-known kinds of engine to start from, and a way to dream one up.
 import random
 import ./engine {
-  Angle, Cylinder, Cylinders, Engine, HeaderLength, Side, cycle_degrees, most_cylinders,
+  Angle, Cylinder, Cylinders, Engine, HeaderLength, Percent, Side, TailpipeLength, cycle_degrees,
+  most_cylinders,
 }
 import ./gearbox { Gearbox }
 
@@ -133,6 +134,22 @@ const beasts = ["Heron", "Walrus", "Hornet", "Badger", "Kettle", "Comet", "Bullf
 // An engine that nobody has built.
 pub fn dream_up(seed: Int) -> Engine {
   var rng = random.new(seed)
+  dream_around(rng.between(50, 250), rng.between(50, 250), rng.between(0, 45))
+}
+
+// Whether this is a surprise that nobody has changed. Nothing has to be remembered to tell, so it
+// works after a reload or an Undo, and in another tab.
+pub fn is_dreamed_up(engine: Engine) -> Bool {
+  engine == dream_around(engine.left_tailpipe, engine.right_tailpipe, engine.muffler)
+}
+
+// The exhaust is the seed for the rest of the engine.
+fn dream_around(
+  left_tailpipe: TailpipeLength,
+  right_tailpipe: TailpipeLength,
+  muffler: Percent,
+) -> Engine {
+  var rng = random.new(1_000_000 * left_tailpipe + 1000 * right_tailpipe + muffler)
   shift_rpm = 100 * rng.between(45, 120)
   var gearbox = Gearbox([shift_rpm / 52], shift_rpm)
   for _ in 0..rng.between(4, 6) { gearbox.add_gear() }
@@ -143,9 +160,9 @@ pub fn dream_up(seed: Int) -> Engine {
       header: rng.between(30, 140),
       side: Side.all[rng.below(2)],
     }),
-    left_tailpipe: rng.between(50, 250),
-    right_tailpipe: rng.between(50, 250),
-    muffler: rng.between(0, 45),
+    left_tailpipe,
+    right_tailpipe,
+    muffler,
     gearbox,
   }
 }

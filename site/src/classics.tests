@@ -34,3 +34,19 @@ test "an engine that's dreamed up has several cylinders, and gets out of first g
   engine = dream_up(seed)
   expect engine.cylinders.size >= 2 and not Trip(engine, 10).shift_times().is_empty()
 }
+
+test "a surprise is known for one until any part of it is changed" (seed: u32) {
+  var engine = dream_up(seed)
+  expect is_dreamed_up(engine)
+  match each(0..7) {
+    0 => engine.name = "Odd"
+    1 => engine.cylinders[0].angle += 1
+    2 => engine.cylinders[1].header += 1
+    3 => engine.left_tailpipe += 1
+    4 => engine.right_tailpipe -= 1
+    5 => engine.muffler += 1
+    else => engine.gearbox.shift_rpm += 100
+  }
+
+  expect not is_dreamed_up(engine)
+}
