@@ -9,7 +9,6 @@ It's written in Stet, whose pages are experimental. It has been tried only in Ch
 
 ## Questions for the owner
 
-1. **Should choosing another engine keep the one that you were working on?** Today only Undo has it, so a reload loses it. It could go to the garage, as it does for a link, but then every small experiment would too.
 2. **Should the car drive in silence if the browser's audio never starts?** Today it waits on the line, and nothing says why. It could give up after a few seconds, or show a notice.
 3. **Should a muffler make a recording quieter?** Today it only makes it duller, since every recording has the same peak.
 4. **Should every engine race past?** Today the gears decide, so the slowest passes at 15 km/h, and its pitch falls by less than half a semitone. The ranges could be narrower, or the car could have a longer run.
@@ -20,9 +19,13 @@ It's written in Stet, whose pages are experimental. It has been tried only in Ch
 - Pick one of the ten classics, or **Surprise me**, and press **Drive past**.
 - In the workshop, drag cylinders round the dial, stretch the pipes and set the gears. **Run it live** to hear each change as you make it. That needs https, or your own machine.
 - **Save recording** gives 13 seconds of stereo WAV, and **Save drawing** gives the firing rhythm as an SVG.
-- The browser remembers the engine that you're working on. Choosing another replaces it, and Undo brings it back until you reload or make a change in another tab. **Keep it** puts it in your garage.
+- The browser remembers the engine that you're working on. **Keep it** puts it in your garage. Undo takes back a change or a choice, until you reload or make a change in another tab.
+- When you choose another engine, yours goes to the row **Not kept**, unless it's an unchanged classic, an unchanged surprise or in the garage. If the row can't be saved, the choice goes ahead, and a notice says that only Undo has the old engine.
+  - The row holds the latest five, newest first, and outlasts a reload. One that's already there moves to the front. Undo and Redo never change it.
+  - Pressing one puts it in the workshop and leaves it in the row. So if you press the oldest just as a sixth arrives, the next oldest makes room.
+  - An engine leaves the row once the garage has been saved with it.
 - **Copy link** shares an engine. Opening a link first moves your own to the garage, unless it's an unchanged classic. If it can't be saved there, the link isn't opened.
-- If a stored engine is damaged, the garage shows the others, and says how many couldn't be read, or that none of its text could. What can't be read stays in the browser's storage, whatever you keep or scrap. Where the damage hides how many engines there were, a stretch of it counts as one.
+- If a stored engine is damaged, the garage or Not kept shows the others, and says how many couldn't be read, or that none of its text could. What can't be read stays in the browser's storage, whatever you keep or scrap. Where the damage hides how many engines there were, a stretch of it counts as one.
 
 The listener always stands where the car will be after eight seconds. The sound is a sketch of the physics. It fades with distance more gently than real sound does, and every recording is brought to the same peak, so a muffler makes a recording duller but not quieter.
 
@@ -53,8 +56,12 @@ The listener always stands where the car will be after eight seconds. The sound 
 - Proved: given how far the sound has got, the next frame's time is within 0.05 s of it, or else stands still until the sound catches up (pacing.stet). So the car waits for speakers that are slow to wake.
 - Only tested: working out how far the sound has got, and starting it at the right place.
 
+**When you choose another engine, the one that you worked on is in the garage or Not kept, or you're told that it isn't.**
+- Proved: a choice replaces it only after it's been read back from the browser's storage, or a notice has been shown, unless it counts as an unchanged classic or surprise (garage.stet). The compiler lets only a choice, a link and the workshop's edits load an engine (app.stet). Undo and Redo are outside this rule.
+- Only tested: telling which engines are unchanged, what the notice says, which five the row holds, and what a link does.
+
 **One unreadable engine never hides or destroys another.**
-- Proved: keeping an engine drops nothing else from the garage, readable or not, and scrapping one drops only that one (row.stet).
+- Proved: keeping an engine drops nothing else from the garage, readable or not, and scrapping one drops only that one. Making room in Not kept never drops what can't be read (row.stet).
 - Only tested: finding the engines in damaged text, and writing the rest back. Tests damage each character of an engine in turn, and cut a list short at every length.
 
 The rest isn't proved. Page tests work the controls and read back the figures and drawings. They can't hear, so three scripts measure what the built page sends to Chromium's speakers, on the real clock. The sound has been checked by measurement, and not yet by ear.

@@ -1,6 +1,8 @@
 import json
 import random
 import test_tabs { BrowserTab, css, open_tab }
+import ./examples { firing_at }
+import ./link
 
 with test_tabs
 
@@ -21,6 +23,135 @@ test "an engine that's replaced by a classic outlasts a reload, and leaves the r
   tab.click("Keep it")
   expect tab.texts(css(".garage [aria-pressed]")) == ["Mine"]
   expect tab.is_visible("Your garage") and not tab.is_visible("Not kept")
+}
+
+fn set_aside(tab: BrowserTab, names: [Str]) {
+  for name in names {
+    tab.type("Name", name)
+    tab.click("Single")
+  }
+}
+
+test "the row has the latest five, one that's there moves to the front, and Undo leaves it alone" {
+  set_time_limit(2m)
+  tab = open_tab("/")
+  set_aside(tab, ["A", "B", "C", "D", "E", "F"])
+  expect not_kept(tab) == "F E D C B"
+  tab.click("B")
+  expect not_kept(tab) == "F E D C B"
+  tab.click("V10")
+  expect not_kept(tab) == "B F E D C"
+  tab.click("Undo")
+  expect tab.value("Name") == "B" and not_kept(tab) == "B F E D C"
+  tab.type("Name", "G")
+  tab.click("Undo")
+  tab.click("Redo")
+  expect tab.value("Name") == "G" and not_kept(tab) == "B F E D C"
+
+  // The one that's pressed stays in the row, even if it's the oldest.
+  tab.click("C")
+  expect tab.value("Name") == "C" and not_kept(tab) == "G B F E C"
+}
+
+test "a surprise goes to the row only once it's been changed, even after a reload or an Undo" {
+  set_time_limit(2m)
+  tab = open_tab("/")
+  for _ in 0..7 { tab.click("Surprise me") }
+  tab.reload()
+  tab.click("V-twin")
+  expect not tab.is_visible("Not kept")
+
+  for button in ["Surprise me", "Surprise me", "Undo"] { tab.click(button) }
+  tab.reload()
+  tab.click("Surprise me")
+  tab.type("Name", "Odd")
+  tab.reload()
+  tab.click("V-twin")
+  expect tab.is_visible("Not kept") and not_kept(tab) == "Odd"
+}
+
+test "an engine that's in the garage stays out of the row, until it's changed" {
+  set_time_limit(2m)
+  tab = open_tab("/")
+  tab.type("Name", "Mine")
+  tab.click("Keep it")
+  tab.reload()
+  tab.click("V12")
+  expect not_kept(tab) == ""
+  for cylinders in ["Add a cylinder", "Remove a cylinder"] {
+    tab.click(css(".garage [aria-pressed]"))
+    tab.click(cylinders)
+  }
+
+  tab.click("Surprise me")
+  expect not_kept(tab) == "Mine Mine (2)"
+}
+
+test "an engine leaves the row when it's brought back to the garage, or a link moves it there" {
+  set_time_limit(2m)
+  tab = open_tab("/")
+  set_aside(tab, ["Mole"])
+  tab.type("Name", "Vole")
+  for button in ["Keep it", "Scrap Vole", "Mole"] { tab.click(button) }
+  expect not_kept(tab) == "Vole Mole"
+  tab.click("Bring it back")
+  expect not_kept(tab) == "Mole"
+  tab.visit("/?engine={link.encode(firing_at([0]))}")
+  expect not_kept(tab) == "" and tab.texts(css(".garage [aria-pressed]")) == ["Vole", "Mole"]
+}
+
+test "if the row can't be saved, the choice goes ahead, and only Undo has the old engine" {
+  set_time_limit(2m)
+  tab = open_tab("/")
+  tab.type("Name", "Mine")
+  tab.set_storage_full(true)
+
+  // A garage that couldn't be saved is no safer.
+  if each(false, true) { tab.click("Keep it") }
+  tab.click("V12")
+  expect tab.value("Name") == "Grand Duchess" and not_kept(tab) == ""
+  expect tab.is_visible("“Not kept” couldn't be saved, so only Undo has Mine.")
+  tab.click("Undo")
+  expect tab.value("Name") == "Mine"
+}
+
+test "an engine stays in the row if the garage can't save it" {
+  set_time_limit(2m)
+  tab = open_tab("/")
+  set_aside(tab, ["Mine"])
+  tab.click("Mine")
+  tab.set_storage_full(true)
+  tab.click("Keep it")
+  tab.click("V12")
+  expect not tab.has_text(css("main"), "only Undo has")
+  tab.reload()
+  expect not_kept(tab) == "Mine"
+}
+
+test "what can't be read in the row is reported, takes no place, and is never pushed out" {
+  set_time_limit(2m)
+  (damaged, notice) = each(
+    (json.encode([firing_at([0])]).replace(":20", ":101"), "1 engine couldn't be read."),
+    ("[Not a row]", "What's saved here couldn't be read."),
+  )
+  tab = open_tab("/")
+  tab.store(:local, "not-kept", damaged)
+  expect tab.is_visible(notice)
+  set_aside(tab, ["A", "B", "C", "D", "E", "F"])
+  tab.reload()
+  expect not_kept(tab) == "F E D C B" and tab.is_visible("1 engine couldn't be read.")
+  expect (tab.stored(:local, "not-kept") else "").contains(damaged[1..])
+}
+
+test "two tabs share the row, and neither drops what the other has put there" {
+  set_time_limit(2m)
+  (first, second) = (open_tab("/"), open_tab("/"))
+  set_aside(first, ["A"])
+  set_aside(second, ["B"])
+  set_aside(first, ["C"])
+  second.click("B")
+  first.click("Keep it")
+  expect not_kept(first) == "C A" and not_kept(second) == "C A"
 }
 
 type Step = keep_it | scrap | undo | reload | fill_storage | free_storage | nothing

@@ -7,6 +7,8 @@ import ./words
 // Every stored engine begins with this. A name can't hold it, since a name's quotes are escaped.
 const opening = `{"name"`
 
+const most_recent = 5
+
 // A piece of the stored text, and the engine that it holds if it can be read.
 data Entry { text: Text, engine: Engine? }
 
@@ -103,4 +105,21 @@ pub fn Row.remove(edit self, engine: Engine) {
   claim every entry in old @entries { entry.engine == engine or @entries.has(entry) }
 
   @entries.retain(entry => entry.engine != engine)
+}
+
+// Puts an engine at the front of a row that holds the latest five. The oldest makes room for it,
+// unless that's the one to spare. What can't be read doesn't count toward the five.
+pub fn Row.put_first(edit self, engine: Engine, spared: Engine) {
+  claim @entries.first()?.engine == engine
+  claim every entry in old @entries {
+    if entry.engine is none or entry.engine == spared and spared != engine { @entries.has(entry) }
+  }
+
+  @remove(engine)
+  while @engines().size >= most_recent {
+    oldest = @engines().last_where(other => other != spared) else break
+    @remove(oldest)
+  }
+
+  @entries.insert(0, entry_of(engine))
 }

@@ -55,3 +55,23 @@ test "damaged engines that lie side by side are each counted" {
 }
 
 expect Row.read("").is_empty() and Row.read("[]").is_empty()
+
+type Letter = a | b | c | d | e | f | g
+
+test "the latest five are those that were last put first, or spared" (
+  steps: List<(Letter, Letter)>,
+) {
+  var row = Row.read("[null]"), expected = List<Letter>()
+  for (replaced, chosen) in steps {
+    row.put_first(named(replaced.name), named(chosen.name))
+    row = Row.read(row.text())
+
+    expected = [replaced] + expected.filter(letter => letter != replaced)
+    if expected.size == 6 {
+      _ = expected.remove(if expected[5] == chosen { 4 } else { 5 })
+    }
+
+    expect row.engines() == expected.map(letter => named(letter.name))
+    expect row.unreadable_count() == 1
+  }
+}

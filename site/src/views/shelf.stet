@@ -1,6 +1,7 @@
 // The engines that someone can start from.
 import icons { Icon }
 import ../classics { Classic, dream_up }
+import ../engine { Engine }
 import ../garage
 import ../row { Row }
 import ../workshop
@@ -21,6 +22,7 @@ pub view Shelf() {
     </button>
   </div>
   if not garage.parked.is_empty() { <Garage/> }
+  if not garage.not_kept.is_empty() { <NotKept/> }
 }
 
 view Garage() {
@@ -31,13 +33,7 @@ view Garage() {
     for at, engine in @engines key engine {
       label = row.label(@engines, at)
       <span>
-        <button
-          class="small"
-          aria-pressed={workshop.engine == engine}
-          on.click={garage.choose(engine)}
-        >
-          {label}
-        </button>
+        <Stored engine={engine} label={label}/>
         <button class="small icon scrap" aria-label="Scrap {label}" on.click={garage.scrap(engine)}>
           <Icon name={icons.x}/>
         </button>
@@ -45,6 +41,24 @@ view Garage() {
     }
     <Unreadable stored={garage.parked}/>
   </div>
+}
+
+view NotKept() {
+  live engines = garage.not_kept.engines()
+
+  <div class="shelf not-kept" role="group" aria-label="Not kept">
+    <span class="muted">"Not kept"</span>
+    for at, engine in @engines key engine {
+      <span><Stored engine={engine} label={row.label(@engines, at)}/></span>
+    }
+    <Unreadable stored={garage.not_kept}/>
+  </div>
+}
+
+view Stored(engine: Engine, label: Str) {
+  <button class="small" aria-pressed={workshop.engine == engine} on.click={garage.choose(engine)}>
+    {label}
+  </button>
 }
 
 view Unreadable(stored: Row) {
