@@ -99,10 +99,46 @@ test "the car waits for speakers that are slow to wake, and for their sound to r
   tab.click("Drive past")
   wait(2s)
   expect tab.value("Time") == "0" and tab.is_visible("Pause")
-
-  // A fake sees no time pass in a wait during which the page stands still, so these are short.
-  for _ in 0..20 { wait(100ms) }
+  pass(2s)
 
   // The latest frame was at 3.9 s.
   expect tab.value("Time") == "14"
+}
+
+const waiting = "The sound is waiting for the browser or the speakers."
+
+// A fake sees no time pass in a wait during which the page stands still.
+fn pass(time: Duration) {
+  for _ in 0..time.ms() / 100 { wait(100ms) }
+}
+
+test "if the audio doesn't start, a notice says so until it does, and the car waits on the line"
+    with AudioClock = FakeAudioClock { wakes_at: Clock.now() + 6s } {
+  set_time_limit(2m)
+  tab = open_with(cruiser())
+  pass(1s)
+  tab.click("Drive past")
+  pass(2s)
+  expect not tab.is_visible(waiting)
+  pass(2s)
+  expect tab.is_visible(waiting) and tab.value("Time") == "0"
+  pass(1300ms)
+  expect not tab.is_visible(waiting)
+
+  // The sound has run for 1 s, and the latest frame was at 0.9 s.
+  pass(700ms)
+  expect tab.value("Time") == "9"
+}
+
+test "a live engine that's silent gets the notice too, until it's switched off"
+    with AudioClock = FakeAudioClock { wakes_at: Clock.now() + 1h } {
+  set_time_limit(2m)
+  tab = open_with(cruiser())
+  tab.click("Run it live")
+  pass(2s)
+  expect not tab.is_visible(waiting)
+  pass(2s)
+  expect tab.is_visible(waiting)
+  tab.click("Switch off")
+  expect not tab.is_visible(waiting)
 }
