@@ -4,11 +4,21 @@ import test_tabs { BrowserTab, open_blank_tab }
 import ./engine { Engine }
 import ./speaker { AudioClock }
 
-// An audio clock that keeps the test's time, once its speakers have woken.
-pub data FakeAudioClock { wakes_at: Moment = Moment.from_ms(0), seconds_to_ear: F64 = 0.0 }
+// An audio clock that keeps the test's time, once its speakers have woken. Each stall is from and to
+// so long after that.
+pub data FakeAudioClock {
+  wakes_at: Moment = Moment.from_ms(0),
+  stalls: List<(Duration, Duration)> = [],
+  seconds_to_ear: F64 = 0.0,
+}
 
 pub FakeAudioClock is AudioClock {
-  fn now(self) -> F64 { F64(max((Clock.now() - @wakes_at).ms(), 0)) / 1000.0 }
+  fn now(self) -> F64 {
+    awake = max((Clock.now() - @wakes_at).ms(), 0)
+    stalled = @stalls.sum(((from, to)) => awake.clamp(from.ms(), to.ms()) - from.ms())
+    F64(awake - stalled) / 1000.0
+  }
+
   fn latency(self) -> F64 { @seconds_to_ear }
 }
 
