@@ -9,7 +9,6 @@ It's written in Stet, whose pages are experimental. It has been tried only in Ch
 
 ## Questions for the owner
 
-2. **Should the car drive in silence if the browser's audio never starts?** Today it waits on the line, and nothing says why. It could give up after a few seconds, or show a notice.
 3. **Should a muffler make a recording quieter?** Today it only makes it duller, since every recording has the same peak.
 4. **Should every engine race past?** Today the gears decide, so the slowest passes at 15 km/h, and its pitch falls by less than half a semitone. The ranges could be narrower, or the car could have a longer run.
 5. **Should cylinders that share an angle have a firing order?** Today they're listed by number, so dragging one past the other does nothing. The drag could nudge their angles apart.
@@ -18,6 +17,7 @@ It's written in Stet, whose pages are experimental. It has been tried only in Ch
 
 - Pick one of the ten classics, or **Surprise me**, and press **Drive past**.
 - In the workshop, drag cylinders round the dial, stretch the pipes and set the gears. **Run it live** to hear each change as you make it. That needs https, or your own machine.
+- If the browser's audio stands still for three seconds, in a drive or live, a notice says that the sound is waiting. Making the recording doesn't count. The car waits too, and never drives in silence. The notice goes when the sound runs, or when you stop it.
 - **Save recording** gives 13 seconds of stereo WAV, and **Save drawing** gives the firing rhythm as an SVG.
 - The browser remembers the engine that you're working on. **Keep it** puts it in your garage. Undo takes back a change or a choice, until you reload or make a change in another tab.
 - When you choose another engine, yours goes to the row **Not kept**, unless it's an unchanged classic, an unchanged surprise or in the garage. If the row can't be saved, the choice goes ahead, and a notice says that only Undo has the old engine.
@@ -54,7 +54,7 @@ The listener always stands where the car will be after eight seconds. The sound 
 
 **The sound keeps time with the picture.**
 - Proved: given how far the sound has got, the next frame's time is within 0.05 s of it, or else stands still until the sound catches up (pacing.stet). So the car waits for speakers that are slow to wake.
-- Only tested: working out how far the sound has got, and starting it at the right place.
+- Only tested: working out how far the sound has got, starting it at the right place, holding the car until it starts, and the notice.
 
 **When you choose another engine, the one that you worked on is in the garage or Not kept, or you're told that it isn't.**
 - Proved: a choice replaces it only after it's been read back from the browser's storage, or a notice has been shown, unless it counts as an unchanged classic or surprise (garage.stet). The compiler lets only a choice, a link and the workshop's edits load an engine (app.stet). Undo and Redo are outside this rule.
@@ -64,13 +64,14 @@ The listener always stands where the car will be after eight seconds. The sound 
 - Proved: keeping an engine drops nothing else from the garage, readable or not, and scrapping one drops only that one. Making room in Not kept never drops what can't be read (row.stet).
 - Only tested: finding the engines in damaged text, and writing the rest back. Tests damage each character of an engine in turn, and cut a list short at every length.
 
-The rest isn't proved. Page tests work the controls and read back the figures and drawings. They can't hear, so three scripts measure what the built page sends to Chromium's speakers, on the real clock. The sound has been checked by measurement, and not yet by ear.
+The rest isn't proved. Page tests work the controls and read back the figures and drawings. They can't hear, so four scripts measure what the built page sends to Chromium's speakers, on the real clock. The sound has been checked by measurement, and not yet by ear.
 
 | Script | What it checks |
 |-|-|
 | test/drive.mjs | A whole drive is the saved WAV, sample for sample, from left to right and within the safe level. |
 | test/timing.mjs | The sound and the picture agree after a slow start, a pause, a move along the tape, a stall and a change of engine. |
 | test/speaker.mjs | The live engine has the right note and a safe level, and only one sound plays at a time. |
+| test/waiting.mjs | The notice comes and goes when the real audio is held up, at the start or later, in a drive or live. |
 
 To check all of this, run:
 

@@ -21,7 +21,12 @@ claim before speaker.fill_channel(_, _, samples) {
 }
 
 // The workshop's engine is only edited, or replaced by the two functions that must look after it.
-claim never uses workshop.load except [workshop.change, workshop.adjust, garage.choose, garage.bring_in]
+claim never uses workshop.load except [
+  workshop.change,
+  workshop.adjust,
+  garage.choose,
+  garage.bring_in,
+]
 
 type Shortcut = drive | run_live | blip | undo | redo
 

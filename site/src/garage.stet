@@ -65,7 +65,9 @@ pub fn choose(next: Engine) {
   // storage, or they've been told.
   claim before workshop.load(_) {
     spec current = workshop.engine
-    current == next or is_ready_made(current) or toasts.show called
+    current == next
+      or is_ready_made(current)
+      or toasts.show called
       or any in_storage(_) returned row { row.has(current) }
   }
 

@@ -31,6 +31,11 @@ live unnamed = Engine { ..workshop.engine, name: "" }
 pub live trip = Trip(@unnamed, @setback)
 pub live car = if @mode == :revving { @standing_car } else { @trip.car(@time) }
 
+// How long the audio has stood still while there was something for it to play.
+var stalled_for = 0s
+live has_sound_to_play = @mode == :revving or @recording is not none
+pub live is_waiting_for_audio = @stalled_for >= 3s
+
 // Starts a mode, or falls silent if it's already on.
 pub fn toggle(wanted: Mode) {
   if @mode == wanted {
@@ -104,8 +109,28 @@ fn play_until_seek() {
     now = await Window.next_frame()
     if @seek_count != seeks { return }
     heard = from + (AudioClock.now() - started) - AudioClock.latency()
-    @time = pacing.next_time(@time, (now - last_frame) / 1000.0, heard)
+
+    // The picture may run a little ahead of the sound, but it mustn't set off without it.
+    if heard > from {
+      @time = pacing.next_time(@time, (now - last_frame) / 1000.0, heard)
+    }
+
     last_frame = now
+  }
+}
+
+task watch_the_audio {
+  run while @mode != :silent
+
+  on_exit(() => @stalled_for = 0s)
+  loop {
+    (started, clock, had_sound) = (Clock.monotonic(), AudioClock.now(), @has_sound_to_play)
+    await sleep(100ms)
+    if AudioClock.now() != clock {
+      @stalled_for = 0s
+    } else if had_sound and @has_sound_to_play {
+      @stalled_for += Clock.monotonic() - started
+    }
   }
 }
 

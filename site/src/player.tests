@@ -6,6 +6,11 @@ with test_tabs, AudioClock = FakeAudioClock {}
 
 fn dashboard(tab: BrowserTab) -> List<Text> { tab.texts(css(".dashboard dd")) }
 
+// A fake sees no time pass in a wait during which the page stands still.
+fn pass(time: Duration) {
+  for _ in 0..time.ms() / 100 { wait(100ms) }
+}
+
 test "the car drives past, and is then back on the start line" {
   set_time_limit(2m)
   tab = open_with(cruiser())
@@ -29,7 +34,7 @@ test "a pause holds the car, and it carries on from there" {
   wait(5s)
   expect dashboard(tab) == paused and paused[1] == "1 of 4"
   tab.click("Drive past")
-  wait(2s)
+  pass(2s)
   expect dashboard(tab)[1] == "2 of 4"
 }
 
@@ -106,11 +111,6 @@ test "the car waits for speakers that are slow to wake, and for their sound to r
 }
 
 const waiting = "The sound is waiting for the browser or the speakers."
-
-// A fake sees no time pass in a wait during which the page stands still.
-fn pass(time: Duration) {
-  for _ in 0..time.ms() / 100 { wait(100ms) }
-}
 
 test "if the audio doesn't start, a notice says so until it does, and the car waits on the line"
     with AudioClock = FakeAudioClock { wakes_at: Clock.now() + 6s } {

@@ -4,8 +4,8 @@ import test_tabs { BrowserTab, open_blank_tab }
 import ./engine { Engine }
 import ./speaker { AudioClock }
 
-// An audio clock that keeps the test's time, once its speakers have woken. Each stall is from and to
-// so long after that.
+// An audio clock that keeps the test's time, once its speakers have woken. Each stall is from and
+// to so long after that.
 pub data FakeAudioClock {
   wakes_at: Moment = Moment.from_ms(0),
   stalls: List<(Duration, Duration)> = [],

@@ -18,6 +18,8 @@
 .story { flex: 1; margin: 0 0 0 0.5rem; color: var(--muted-foreground) }
 .story b { color: var(--foreground) }
 
+.waiting { flex: 1 1 100%; margin: 0 }
+
 .pedal {
   --label-width: 2.5rem;
   --amount-width: 2.5rem;

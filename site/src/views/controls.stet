@@ -36,5 +36,10 @@ pub view Controls() {
         {workshop.classic?.story else "Headphones will carry it from your left to your right."}
       </p>
     }
+    if player.is_waiting_for_audio {
+      <p class="alert warning waiting" role="alert">
+        "The sound is waiting for the browser or the speakers."
+      </p>
+    }
   </div>
 }
