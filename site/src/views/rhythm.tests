@@ -94,3 +94,35 @@ test "a tailpipe changes the drawn voice, but not the pulses that come before it
   tab.type("Left tailpipe", "250")
   expect tab.attribute(css(".voice"), "d") != voice and tab.attribute(css(".trace"), "d") == pulse
 }
+
+// The angle of each dot in a lane, with any count that it has. The lanes are 1 to 3, from the top.
+fn marks(tab: BrowserTab, lane: Int) -> Text {
+  beat = ".beats:nth-of-type({lane}) > g"
+  List
+    .filled_by(tab.count(css(beat)), at => {
+      this = "{beat}:nth-of-type({at + 1})"
+      angle = degrees_at(tab.attribute(css("{this} circle"), "cx") else "") else -1.0
+      "{angle}{tab.texts(css("{this} .count")).join("")}"
+    })
+    .join(" ")
+}
+
+test "cylinders that share an angle are joined in the order, and counted on their beat" {
+  set_time_limit(2m)
+  var engine = firing_at([0, 0, 360, 360])
+  engine.cylinders[2].side = :right
+  tab = open_with(engine)
+  expect tab.texts(css(".layout")) == ["4 cylinders · firing order 1+2-3+4"]
+  expect [1, 2, 3].map(lane => marks(tab, lane)) == ["0×2 360×2", "0", "0 360×2"]
+  expect tab.has_text(css(".ties"), "1+2, 3+4")
+
+  tab.click("Save drawing")
+  svg = tab.downloads()[0].text()
+  expect svg.contains("firing order 1+2-3+4<") and svg.count(">×2<") == 3
+
+  tab.type("Angle of cylinder 2", "180")
+  tab.type("Angle of cylinder 4", "540")
+  tab.press("enter")
+  expect tab.texts(css(".layout")) == ["4 cylinders · firing order 1-2-3-4"]
+  expect marks(tab, 1) == "0 180 360 540" and tab.count(css(".ties")) == 0
+}
