@@ -1,6 +1,7 @@
 import json
+import random
 import test_tabs { BrowserTab, css, open_tab }
-import ../engine { Engine }
+import ../engine { Angle, Engine, Side }
 import ../examples { firing_at }
 import ../visits { open_with }
 
@@ -125,4 +126,47 @@ test "cylinders that share an angle are joined in the order, and counted on thei
   tab.press("enter")
   expect tab.texts(css(".layout")) == ["4 cylinders · firing order 1-2-3-4"]
   expect marks(tab, 1) == "0 180 360 540" and tab.count(css(".ties")) == 0
+}
+
+// The most crowded engines, and then some whose angles are drawn from a few.
+fn tied_engines() -> List<Engine> {
+  var rng = random.new(1)
+  few: List<Angle> = [0, 1, 15, 45, 360, 705, 719]
+  [
+    firing_at([360; 12]),
+    firing_at([0, 0, 1, 1, 2, 2, 3, 3, 4, 4, 5, 5]),
+    firing_at([714, 714, 715, 715, 716, 716, 717, 717, 718, 718, 719, 719]),
+    firing_at([0, 0, 0, 0, 0, 0, 0, 0, 0, 0, 1, 1]),
+  ].list()
+    + List.filled_by(6, at => firing_at(List.filled_by(2 * at + 2, _ => few[rng.below(few.size)])))
+}
+
+test "each lane accounts for all its cylinders, and nothing covers a count" {
+  set_time_limit(3m)
+  tab = open_with(firing_at([0]))
+  for engine in tied_engines() {
+    tab.store(:local, "engine", json.encode(engine))
+    for lane, side in [none, some(Side.left), some(Side.right)] {
+      var expected = List<Text>()
+      for angle in 0..720 {
+        count =
+          engine.cylinders.count(it => it.angle == angle and (side is none or side == it.side))
+        if count > 0 {
+          expected.push(if count == 1 { "{angle}" } else { "{angle}×{count}" })
+        }
+      }
+
+      expect marks(tab, lane + 1) == expected.join(" ")
+    }
+
+    expect (tab.count(css(".ties")) == 1) == (tab.count(css(".count")) > 0)
+    if tab.count(css(".count")) == 0 { continue }
+    paper = tab.bounding_box(css("#poster"))
+    drawn = tab.bounding_boxes(css("#poster text, #poster circle"))
+    for box in tab.bounding_boxes(css(".count")) {
+      // The one that it overlaps is itself.
+      expect drawn.count(other => other.overlaps(box)) == 1
+      expect box.x + box.width < paper.x + paper.width
+    }
+  }
 }
