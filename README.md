@@ -11,12 +11,12 @@ It's written in Stet, whose pages are experimental. It has been tried only in Ch
 
 3. **Should a muffler make a recording quieter?** Today it only makes it duller, since every recording has the same peak.
 4. **Should every engine race past?** Today the gears decide, so the slowest passes at 15 km/h, and its pitch falls by less than half a semitone. The ranges could be narrower, or the car could have a longer run.
-5. **Should cylinders that share an angle have a firing order?** Today they're listed by number, so dragging one past the other does nothing. The drag could nudge their angles apart.
 
 ## Using it
 
 - Pick one of the ten classics, or **Surprise me**, and press **Drive past**.
 - In the workshop, drag cylinders round the dial, stretch the pipes and set the gears. **Run it live** to hear each change as you make it. That needs https, or your own machine.
+- Cylinders that share an angle fire together and have no order. They're listed by number, and dragging one past another never nudges their angles. The drawing joins them, as in 1+2-3+4, and marks their beat ×2.
 - If the browser's audio stands still for three seconds, in a drive or live, a notice says that the sound is waiting. Making the recording doesn't count. The car waits too, and never drives in silence. The notice goes when the sound runs, or when you stop it.
 - **Save recording** gives 13 seconds of stereo WAV, and **Save drawing** gives the firing rhythm as an SVG.
 - The browser remembers the engine that you're working on. **Keep it** puts it in your garage. Undo takes back a change or a choice, until you reload or make a change in another tab.

@@ -54,21 +54,28 @@ pub fn Engine.sides_in_use(self) -> List<Side> {
 
 pub fn Engine.angles(self) -> List<Angle> { @cylinders.map(cylinder => cylinder.angle) }
 
-// The cylinders' positions in the list, from the first to fire to the last.
+// The cylinders' positions in the list, from the first to fire to the last. Those that share an
+// angle have no order, and are listed by number.
 pub fn Engine.firing_order(self) -> List<Int> {
   List.filled_by(@cylinders.size, at => Int(at)).sorted_by(at => @cylinders[at].angle)
 }
 
-// One firing, with the degrees that pass before the next.
-pub data Beat { cylinder: Int, angle: Angle, gap: Int }
+// The cylinders that fire at one angle, with the degrees that pass before the next beat.
+pub data Beat { cylinders: List<Int>, angle: Angle, gap: Int }
+
+pub fn Beat.is_shared(self) -> Bool { @cylinders.size > 1 }
+
+// Its cylinders' numbers, as in "1+2".
+pub fn Beat.label(self) -> Text { @cylinders.map(at => "{at + 1}").join("+") }
 
 // The rhythm of the whole engine, or of one side's tailpipe. The last gap runs into the next cycle.
 pub fn Engine.beats(self, side: Side? = none) -> List<Beat> {
   order = @firing_order().filter(at => side is none or side == @cylinders[at].side)
-  angles = order.map(at => @cylinders[at].angle)
-  List.filled_by(order.size, place => {
+  groups = order.chunks_by(at => @cylinders[at].angle)
+  angles = groups.map(group => @cylinders[group[0]].angle)
+  List.filled_by(groups.size, place => {
     next = if place + 1 < angles.size { Int(angles[place + 1]) } else { angles[0] + cycle_degrees }
-    Beat { cylinder: order[place], angle: angles[place], gap: next - angles[place] }
+    Beat { cylinders: groups[place].list(), angle: angles[place], gap: next - angles[place] }
   })
 }
 

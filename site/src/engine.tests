@@ -11,14 +11,15 @@ test "the rhythm is read in the order of the angles, and runs into the next cycl
 }
 
 test "cylinders may fire together, and a side may have none" {
-  expect gaps(firing_at([90, 90]).beats()) == [0, 720]
+  expect firing_at([90, 90]).beats() == [Beat { cylinders: [0, 1], angle: 90, gap: 720 }]
+  expect firing_at([90, 0, 90]).beats().map(beat => beat.label()) == ["2", "1+3"]
   expect firing_at([90]).beats(side: :right).is_empty()
 }
 
 test "each cylinder has one beat, and the gaps fill the cycle" (engine: Engine) {
   beats = engine.beats()
   expect gaps(beats).sum() == 720
-  for at in 0..engine.cylinders.size { expect beats.count(beat => beat.cylinder == at) == 1 }
+  for at in 0..engine.cylinders.size { expect beats.count(beat => beat.cylinders.has(at)) == 1 }
 }
 
 test "spacing evenly keeps the firing order" (engine: Engine) {
@@ -31,6 +32,13 @@ test "a new firing order keeps the rhythm" {
   var engine = firing_at([0, 100, 400])
   engine.set_firing_order([2, 0, 1])
   expect engine.angles() == [100, 400, 0]
+}
+
+test "cylinders that share an angle aren't nudged apart by a new order, and aren't even" {
+  var engine = firing_at([0, 0, 360, 360])
+  engine.set_firing_order([1, 0, 2, 3])
+  expect engine.angles() == [0, 0, 360, 360] and engine.firing_order() == [0, 1, 2, 3]
+  expect not engine.is_even() and not firing_at([0, 0]).is_even()
 }
 
 test "an even engine stays even from one cylinder to twelve and back" {

@@ -19,5 +19,17 @@ pub fn peak(values: [F64]) -> F64 {
   most
 }
 
+// Moves labels along a line until they're `room` apart, without taking any past `end`.
+pub fn spread(places: [Int], room: Int, end: Int) -> List<Int> {
+  var moved = List<Int>()
+  for at, place in places {
+    earliest = if at == 0 { place } else { max(place, moved[at - 1] + room) }
+    moved.push(min(earliest, end - room * (places.size - 1 - at)))
+  }
+
+  moved
+}
+
+expect spread([0, 1, 50, 98, 99], 10, 100) == [0, 10, 50, 90, 100]
 expect line([5.0, 1.26, 3.0], 10.0, 20.0) == "M10 5L15 1.3L20 3"
 expect peak([1.0, -3.0, 2.0]) == 3.0

@@ -5,3 +5,6 @@
 
 .order { gap: 0.3rem }
 .order :global(li) { gap: 0; padding: 0.2rem 0.35rem 0.2rem 0.1rem }
+
+/* A typed angle can bring the line in the middle of a press, which mustn't move the buttons below. */
+.room-for-ties { min-height: 3lh }

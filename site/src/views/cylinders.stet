@@ -69,6 +69,8 @@ view Timing(at: Size, cylinder: Cylinder) {
 }
 
 view FiringOrder() {
+  live ties = workshop.engine.beats().filter(beat => beat.is_shared()).map(beat => beat.label())
+
   fn reorder(move: sortable.Move<Int>) {
     var order = workshop.engine.firing_order()
     move.apply(edit order, at => at)
@@ -91,4 +93,12 @@ view FiringOrder() {
       }
     }
   </Sortable>
+  <div class="hint room-for-ties">
+    if not @ties.is_empty() {
+      <p class="hint ties">
+        "Cylinders that share an angle ({@ties.join(", ")}) fire together and have no order, so "
+        "they're listed by number."
+      </p>
+    }
+  </div>
 }

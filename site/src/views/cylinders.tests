@@ -1,4 +1,5 @@
 import test_tabs { BrowserTab, css, wait }
+import ../engine { Angle }
 import ../examples { firing_at }
 import ../visits { open_with }
 
@@ -91,4 +92,18 @@ test "a cylinder that's undone in the middle of its drag is let go" {
   tab.press("ctrl+shift+z")
   tab.point_at(css(".dial"), 100.0, 0.0)
   expect angles(tab) == "0 360"
+}
+
+test "the line about ties doesn't move Keep it from under the press that brings the line" {
+  set_time_limit(2m)
+  tab = open_with(firing_at(List.filled_by(12, at => Angle(60 * at))))
+  tab.resize(each(1280, 340), 900)
+
+  // A typed angle takes effect when the press takes the focus away.
+  tab.type("Angle of cylinder 2", each("5", "0"))
+  tab.point_at("Keep it", 12.0, 12.0)
+  tab.pointer_down()
+  wait(100ms)
+  tab.pointer_up()
+  expect tab.is_visible("In your garage")
 }

@@ -82,7 +82,7 @@ view Sketch(engine: Engine) {
 
 // One side's cylinders and pipes. The cylinders stand in a row, with the left side's first.
 view Bank(engine: Engine, side: Side) {
-  live members = engine.beats(side: side).map(beat => beat.cylinder).sorted()
+  live members = engine.beats(side: side).flat_map(beat => beat.cylinders).sorted()
   live spacing = (width - 20.0) / F64(engine.cylinders.size)
   live bank_width = @spacing * F64(@members.size)
   live left = if side == :left { 10.0 } else { width - 10.0 - @bank_width }

@@ -12,6 +12,9 @@ const faint_ink: Literal = "#6e6270"
 const left = 68.0
 const right = 452.0
 
+// Two counts of cylinders need this many degrees between them.
+const count_room = 36
+
 const title_width = 432
 const pulses_top = 226.0
 const pulses_height = 216.0
@@ -24,7 +27,7 @@ table color_of(side: Side) -> Literal {
 pub view Poster(engine: Engine) {
   live traces = Traces(engine)
   live title = words.title(engine.name)
-  live order = engine.firing_order().map(at => "{at + 1}").join("-")
+  live order = engine.beats().map(beat => beat.label()).join("-")
 
   <svg
     id="poster"
@@ -53,13 +56,13 @@ pub view Poster(engine: Engine) {
     </text>
     <Grid/>
     <Caption y={96.0}>"THE BEAT, WITH THE GAPS IN DEGREES"</Caption>
-    <Lane engine={engine} label="All" beats={engine.beats()} y={124.0}/>
+    <Lane engine={engine} label="All" beats={engine.beats()} y={117.0}/>
     for side in Side.all {
       <Lane
         engine={engine}
         label={side.label}
         beats={engine.beats(side: side)}
-        y={152.0 + 28.0 * F64(Int(side))}
+        y={152.0 + 35.0 * F64(Int(side))}
       />
     }
     <Caption y={pulses_top - 10.0}>"EACH FIRING, AND ITS PULSE AT THE END OF THE HEADER"</Caption>
@@ -107,17 +110,19 @@ view Caption(y: F64, children: view()) {
 }
 
 view Lane(engine: Engine, label: Str, beats: List<Beat>, y: F64) {
+  live shared = beats.filter(beat => beat.is_shared()).map(beat => Int(beat.angle))
+  live count_places = plot.spread(@shared, count_room, cycle_degrees)
+
   <g class="beats">
     <text x="26" y={y + 4.0}>{label}</text>
     <path d="M{left} {y}H{right}" stroke={faint_ink} stroke-width="0.7"/>
-    for beat in beats key beat.cylinder {
-      <circle
-        cx={x_of(beat.angle)}
-        cy={y}
-        r="6"
-        fill={color_of(engine.cylinders[beat.cylinder].side)}
-        stroke={paper}
-      />
+    for beat in beats key beat.cylinders[0] {
+      <g>
+        <circle cx={x_of(beat.angle)} cy={y} r="6" fill={beat_color(engine, beat)} stroke={paper}/>
+        if @shared.find(beat.angle) is some(at) {
+          <Count beat={beat} x={x_of(@count_places[at])} y={y}/>
+        }
+      </g>
 
       // A narrower gap has no room for its figure.
       if beat.gap >= 30 {
@@ -133,6 +138,20 @@ view Lane(engine: Engine, label: Str, beats: List<Beat>, y: F64) {
       }
     }
   </g>
+}
+
+// A beat that both sides share is in ink.
+fn beat_color(engine: Engine, beat: Beat) -> Literal {
+  side = engine.cylinders[beat.cylinders[0]].side
+  if beat.cylinders.all(at => engine.cylinders[at].side == side) { color_of(side) } else { ink }
+}
+
+// It hangs from its dot by a line, since a neighbor may have pushed it aside.
+view Count(beat: Beat, x: F64, y: F64) {
+  <path d="M{x_of(beat.angle)} {y + 5.0}L{x} {y + 8.5}" stroke={ink} stroke-width="0.7"/>
+  <text class="count" x={x} y={y + 17.0} text-anchor="middle" font-weight="bold" fill={ink}>
+    "×{beat.cylinders.size}"
+  </text>
 }
 
 // A row for each cylinder, in firing order. Each may rise into the row above, as hills do.
