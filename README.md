@@ -27,7 +27,7 @@ It's written in Stet, whose pages are experimental. It has been tried only in Ch
 - **Copy link** shares an engine. Opening a link first moves your own to the garage, unless it's an unchanged classic. If it can't be saved there, the link isn't opened.
 - If a stored engine is damaged, the garage or Not kept shows the others, and says how many couldn't be read, or that none of its text could. What can't be read stays in the browser's storage, whatever you keep or scrap. Where the damage hides how many engines there were, a stretch of it counts as one.
 
-The listener always stands where the car will be after eight seconds. The sound is a sketch of the physics. It fades with distance more gently than real sound does, and every recording is brought to the same peak, so a muffler makes a recording duller but not quieter.
+The listener always stands where the car will be after eight seconds, and also hears a weaker echo from a wall 14 m across the road, with its own travel delay. The sound is a sketch of the physics. It fades with distance more gently than real sound does, and every recording is brought to the same peak, so a muffler makes a recording duller but not quieter.
 
 ## The rules that it keeps
 
@@ -46,7 +46,7 @@ The listener always stands where the car will be after eight seconds. The sound 
 
 **The recording follows the driver.**
 - Proved: each sample of the sound at the car is made at the driver's engine speed and throttle for that instant (recording.stet).
-- Only tested: the pitch that comes of it, through every gear change, and the travel delay and the falling pitch, against figures worked out by hand. So is the live engine's following its pedal. Between two of the driver's steps, the engine speed is proved to lie between theirs, but its exact value and the throttle are only tested.
+- Only tested: the pitch that comes of it, through every gear change, and the travel delay, the wall's echo and the falling pitch, against figures worked out by hand. So is the live engine's following its pedal. Between two of the driver's steps, the engine speed is proved to lie between theirs, but its exact value and the throttle are only tested.
 
 **The car goes from left to right.**
 - Proved: the left channel is handed only the recording's left samples, and the right only its right (speaker.stet).

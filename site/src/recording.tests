@@ -109,3 +109,25 @@ test "the fiercest and the faintest engines are both plain to hear, and clear of
 }
 
 expect outline([0, 4096, -8192, 100, 0, 0], 3) == [0.25, 0.5, 0.0]
+
+// The time of the loudest sample between two times, and its size.
+fn loudest_between(sound: [F64], from: F64, to: F64) -> (F64, F64) {
+  (first, last) = ((from * 44_100.0).to_int_clamped(), (to * 44_100.0).to_int_clamped())
+  at = first + (sound[first..last].find_max_by(value => value.abs()) else 0)
+  (seconds_at(at), sound[at].abs())
+}
+
+test "a click is heard once across the road, and again more weakly from the wall" {
+  // The echo goes 14 m to the wall and back, and then as far as the click does.
+  (setback, direct_ms, echo_ms) = each((10, 29.0, 111.0), (60, 175.0, 257.0))
+  var click = List.filled(sample_count, 0.0)
+  click[8 * sample_rate] = 1.0
+  sound = sound_at_ear(click, Trip(cruiser(), setback), each(-1.0, 1.0))
+
+  halfway = 8.0 + (direct_ms + echo_ms) / 2000.0
+  (direct_time, direct) = loudest_between(sound, 0.0, halfway)
+  (echo_time, echo) = loudest_between(sound, halfway, 13.0)
+  expect direct / 20.0 < echo < direct / 2.0
+  expect (1000.0 * (direct_time - 8.0)).is_near(direct_ms, 1.0)
+  expect (1000.0 * (echo_time - 8.0)).is_near(echo_ms, 1.0)
+}
