@@ -7,11 +7,6 @@ Invent an engine, shut your eyes, and hear it race past. The page has no recorde
 
 It's written in Stet, whose pages are experimental. It has been tried only in Chromium.
 
-## Questions for the owner
-
-3. **Should a muffler make a recording quieter?** Today it only makes it duller, since every recording has the same peak.
-4. **Should every engine race past?** Today the gears decide, so the slowest passes at 15 km/h, and its pitch falls by less than half a semitone. The ranges could be narrower, or the car could have a longer run.
-
 ## Using it
 
 - Pick one of the ten classics, or **Surprise me**, and press **Drive past**.
@@ -26,6 +21,8 @@ It's written in Stet, whose pages are experimental. It has been tried only in Ch
   - An engine leaves the row once the garage has been saved with it.
 - **Copy link** shares an engine. Opening a link first moves your own to the garage, unless it's an unchanged classic. If it can't be saved there, the link isn't opened.
 - If a stored engine is damaged, the garage or Not kept shows the others, and says how many couldn't be read, or that none of its text could. What can't be read stays in the browser's storage, whatever you keep or scrap. Where the damage hides how many engines there were, a stretch of it counts as one.
+
+The gears decide how fast the car passes. The slowest goes by at 15 km/h, and its pitch falls by less than half a semitone.
 
 The listener always stands where the car will be after eight seconds, and also hears a weaker echo from a wall 14 m across the road, with its own travel delay. The sound is a sketch of the physics. It fades with distance more gently than real sound does, and every recording is brought to the same peak, so a muffler makes a recording duller but not quieter.
 
