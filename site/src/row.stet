@@ -33,7 +33,7 @@ fn read_damaged(text: Str) -> Row {
   }
 
   entries = salvage(text.trim().trim_prefix("[").trim_suffix("]"))
-  if text.is_blank() or entries.any(entry => entry.engine is not none) { return Row { entries } }
+  if text.is_empty() or entries.any(entry => entry.engine is not none) { return Row { entries } }
   Row { entries: [Entry { text, engine: none }], is_illegible: true }
 }
 
@@ -68,7 +68,7 @@ fn leading_engine(text: Str) -> Entry? {
 }
 
 fn add_unreadable(edit entries: List<Entry>, text: Str) {
-  if not text.is_blank() { entries.push(Entry { text, engine: none }) }
+  if not text.trim().is_empty() { entries.push(Entry { text, engine: none }) }
 }
 
 pub fn Row.text(self) -> Text { "[{@entries.map(entry => entry.text).join(",")}]" }

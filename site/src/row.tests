@@ -75,3 +75,8 @@ test "the latest five are those that were last put first, or spared" (
     expect row.unreadable_count() == 1
   }
 }
+
+test "damage that looks like a space, but isn't one in JSON, is written back too" {
+  text = "[{json.encode(named("One"))},\u{85}]"
+  expect Row.read(text).text() == text
+}
