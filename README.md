@@ -87,4 +87,4 @@ All of these are in site/src.
 | The page's state | workshop, garage, row, player, pacing, speaker |
 | What's drawn | app, views/, plot, words |
 
-The page uses Stet's look, icons, tabs, toasts, tooltips, shortcuts, sortable and undo. It leaves out data_table, since the lists of cylinders and gears are short forms, with nothing to sort or filter.
+The page uses Stet's look, icons, tabs, toasts, tooltips, shortcuts, sortable and undo. It leaves out data_table, since the lists of cylinders and gears are short forms, with nothing to sort or filter. The notices of waiting audio and unreadable engines aren't toasts, since each has to last as long as its cause.
