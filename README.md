@@ -10,19 +10,28 @@ It's written in Stet, whose pages are experimental. It has been tried only in Ch
 ## Using it
 
 - Pick one of the ten classics, or **Surprise me**, and press **Drive past**.
-- In the workshop, drag cylinders round the dial, stretch the pipes and set the gears. **Run it live** to hear each change as you make it. That needs https, or your own machine.
+- Beside it, choose the run. Each lasts 13 seconds, and passes you at 8 s.
+  - **Flat out** pulls away from a start line, and goes up through the gears.
+  - **Steady** holds one speed, from 20 to 350 km/h, in one gear. The car was moving before the recording began, so it's heard from the start.
+  - **Braking** is Steady until 8 s, and then loses 25 km/h each second. The driver changes down once the lower gear would be at 90% of the shift speed or less. A change takes 0.12 s, with a blip, and begins at least half a second after the last. A car that has stopped idles in the gear that it had got to.
+- Auto is the lowest gear that keeps the engine under its shift speed, or else top gear. A lower gear gives way to Auto's, one that the engine lacks to top gear, and too high a speed to top gear's top speed. The page then says what's used and why, and your settings stay. Where the wheels would turn the engine below idle, it idles.
+- The run, its speed and gear, and your distance from the road outlast a reload, and are the same in every tab. They aren't part of the engine, so choosing one, Undo and Redo leave them alone. If any is damaged in storage, all four go back to their defaults.
+- The tape's summary says how far the pitch that you hear, revs included, falls or rises from 7 s to 9 s. Its pitch lines are scaled to the run, in semitones from the pitch that the driver hears at 8 s. Each gear change's number is the gear entered.
+- In the workshop, drag cylinders round the dial, stretch the pipes and set the gears. **Run it live** to hear each change as you make it, with the car standing, whatever the run. That needs https, or your own machine.
 - Cylinders that share an angle fire together and have no order. They're listed by number, and dragging one past another never nudges their angles. The drawing joins them, as in 1+2-3+4, and marks their beat ×2.
 - If the browser's audio stands still for three seconds, in a drive or live, a notice says that the sound is waiting. Making the recording doesn't count. The car waits too, and never drives in silence. The notice goes when the sound runs, or when you stop it.
-- **Save recording** gives 13 seconds of stereo WAV, and **Save drawing** gives the firing rhythm as an SVG.
+- **Save recording** gives 13 seconds of stereo WAV. Except for Flat out, its name adds the run and the speed used. **Save drawing** gives the firing rhythm as an SVG.
 - The browser remembers the engine that you're working on. **Keep it** puts it in your garage. Undo takes back a change or a choice, until you reload or make a change in another tab.
 - When you choose another engine, yours goes to the row **Not kept**, unless it's an unchanged classic, an unchanged surprise or in the garage. If the row can't be saved, the choice goes ahead, and a notice says that only Undo has the old engine.
   - The row holds the latest five, newest first, and outlasts a reload. One that's already there moves to the front. Undo and Redo never change it.
   - Pressing one puts it in the workshop and leaves it in the row. So if you press the oldest just as a sixth arrives, the next oldest makes room.
   - An engine leaves the row once the garage has been saved with it.
-- **Copy link** shares an engine. Opening a link first moves your own to the garage, unless it's an unchanged classic. If it can't be saved there, the link isn't opened.
+- **Copy link** shares an engine, with the run, its settings and your distance. Opening a link first moves your own engine to the garage, unless it's an unchanged classic. If it can't be saved there, the link isn't opened.
+  - A link with a setting out of range is refused whole, and one that isn't opened changes no setting.
+  - A link from before there were runs brings all four defaults: Flat out, 120 km/h, Auto and 10 m.
 - If a stored engine is damaged, the garage or Not kept shows the others, and says how many couldn't be read, or that none of its text could. What can't be read stays in the browser's storage, whatever you keep or scrap. Where the damage hides how many engines there were, a stretch of it counts as one.
 
-The gears decide how fast the car passes. The slowest goes by at 15 km/h, and its pitch falls by less than half a semitone.
+Flat out, the gears decide how fast the car passes. The slowest goes by at 15 km/h, and its pitch falls by less than half a semitone.
 
 The listener always stands where the car will be after eight seconds, and also hears a weaker echo from a wall 14 m across the road, with its own travel delay. The sound is a sketch of the physics. It fades with distance more gently than real sound does, and every recording is brought to the same peak, so a muffler makes a recording duller but not quieter.
 
