@@ -1,6 +1,10 @@
+import codec
 import math { tau }
+import sha256
+import ./classics { Classic }
 import ./examples { cruiser, firing_at }
 import ./gearbox { Gearbox }
+import ./wav
 
 fn second(levels: [Level], start: Int) -> [Level] {
   levels[start * sample_rate..(start + 1) * sample_rate]
@@ -130,4 +134,22 @@ test "a click is heard once across the road, and again more weakly from the wall
   expect direct / 20.0 < echo < direct / 2.0
   expect (1000.0 * (direct_time - 8.0)).is_near(direct_ms, 1.0)
   expect (1000.0 * (echo_time - 8.0)).is_near(echo_ms, 1.0)
+}
+
+fn fingerprint(classic: Classic, setback: Setback) -> Text {
+  codec.hex(sha256.sha256(wav.encode(record(classic.engine(), setback)))[..8])
+}
+
+// These were taken when Flat out was the only run, and it has to stay the same, sample for sample.
+test fingerprint {
+  :single, 4       => "491facf4857f4007"
+  :v_twin, 10      => "a4befc4f45c58793"
+  :four, 60        => "4604006f28c67e20"
+  :boxer, 4        => "08277d2adcf77eb3"
+  :five, 10        => "4251d6257061cb4a"
+  :six, 60         => "41992a30014b54bb"
+  :cross_plane, 10 => "6c8ffb07e6179bea"
+  :flat_plane, 4   => "363388cdebf800f3"
+  :v10, 10         => "e89506a12cd9052a"
+  :v12, 60         => "d632fe391fb4ad4d"
 }
