@@ -5,9 +5,10 @@ import ./bench { Bench, spin }
 import ./driver { Car }
 import ./engine { Engine, Percent }
 import ./pacing
+import ./plan { Setback }
 import ./recording { Recording, record }
 import ./speaker { AudioClock }
-import ./trip { Setback, Trip, end_time }
+import ./trip { Trip, end_time }
 import ./workshop
 
 pub type Mode = silent | driving | revving

@@ -6,8 +6,9 @@ import ./driver { car_at, drive, run_seconds }
 import ./engine { Engine }
 import ./filters { LowPass }
 import ./level { Level, ceiling, limit }
+import ./plan { Setback }
 import ./plot { peak }
-import ./trip { Setback, Spot, Trip }
+import ./trip { Spot, Trip }
 import ./voice { Voice }
 
 const sample_count = run_seconds * sample_rate

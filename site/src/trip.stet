@@ -1,6 +1,7 @@
 // One trip past the listener, and the time that its sound takes to cross the air.
 import ./driver { Car, car_at, drive, run_seconds, shift_times }
 import ./engine { Engine }
+import ./plan { Setback }
 
 // In meters a second.
 pub const speed_of_sound = 343.0
@@ -8,12 +9,6 @@ pub const speed_of_sound = 343.0
 // The listener stands wherever the car will be at this time, so slow engines get there too.
 pub const passing_time = 8.0
 pub const end_time = F64(run_seconds)
-
-pub const nearest_listener = 4
-pub const farthest_listener = 60
-
-// How many meters from the road the listener stands.
-pub type Setback = Int where nearest_listener <= it <= farthest_listener
 
 // A place in meters: along the road from the start line, and to one side of it.
 pub data Spot { along: F64, aside: F64 }

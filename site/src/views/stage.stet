@@ -1,6 +1,6 @@
 // The trip as it happens.
+import ../plan { farthest_listener, nearest_listener }
 import ../player
-import ../trip { farthest_listener, nearest_listener }
 import ../words
 import ../workshop
 import ./fields { Slider }

@@ -1,0 +1,53 @@
+// The runs in which the car is already moving, at a speed and in a gear that were asked for.
+import ./gearbox { Gearbox }
+import ./plan { GearNumber, Speed, highest_speed }
+
+// A road speed in meters an hour. Whole numbers leave no rounding by which an engine that's at just
+// its shift speed could count as under it.
+pub type Pace = Int where 0 <= it <= 1000 * highest_speed
+
+// A pace times a ratio is an engine speed, in parts of which so many make 1 rpm.
+const parts_per_rpm = 1200
+
+// What's used, of the speed and the gear that were asked for.
+pub data Cruise { pace: Pace, gear: Size }
+
+// The wheels roll two meters a turn, and a ratio is for ten turns.
+spec fn is_under_shift_speed(gearbox: Gearbox, gear: Size, speed: Speed) -> Bool {
+  speed * 1000 * gearbox.ratios[gear] < gearbox.shift_rpm * 60 * 2 * 10
+}
+
+fn auto_gear(gearbox: Gearbox, speed: Speed) -> Size {
+  // It's the lowest gear that keeps the engine under its shift speed, or failing that, top gear.
+  claim result < gearbox.ratios.size
+  claim is_under_shift_speed(gearbox, result, speed) or result == gearbox.ratios.size - 1
+  claim every lower in 0..result { not is_under_shift_speed(gearbox, lower, speed) }
+
+  limit = parts_per_rpm * gearbox.shift_rpm
+  gearbox.ratios.find_where(ratio => 1000 * speed * ratio < limit) else gearbox.top_gear()
+}
+
+pub fn Cruise.new(gearbox: Gearbox, speed: Speed, chosen: GearNumber?) -> Cruise {
+  spec top = gearbox.ratios.size - 1
+  spec auto = auto_gear(gearbox, speed)
+  claim result.gear == match chosen {
+    some(number) if number - 1 > top => top
+    some(number) if number - 1 >= auto => number - 1
+    else => auto
+  }
+
+  // The wheels never ask the engine for more than its shift speed.
+  claim result.pace * gearbox.ratios[result.gear] <= 1200 * gearbox.shift_rpm
+
+  // The car goes slower than it was asked to only in top gear, and if it could go no faster.
+  claim result.pace == 1000 * speed
+    or result.pace < 1000 * speed
+      and result.gear == top
+      and (result.pace + 1) * gearbox.ratios[top] > 1200 * gearbox.shift_rpm
+
+  fastest = parts_per_rpm * gearbox.shift_rpm / gearbox.ratios[gearbox.top_gear()]
+  Cruise {
+    pace: min(1000 * speed, fastest),
+    gear: Int(chosen else 1).clamp(auto_gear(gearbox, speed) + 1, gearbox.ratios.size) - 1,
+  }
+}

@@ -1,0 +1,27 @@
+import ./classics { Classic }
+
+fn thunder() -> Gearbox { Classic.cross_plane.engine().gearbox }
+
+// Rolling Thunder's pace, and its gear as the page counts it.
+fn used(speed: Speed, chosen: GearNumber?) -> (Int, Int) {
+  cruise = Cruise(thunder(), speed, chosen)
+  (cruise.pace, cruise.gear + 1)
+}
+
+// Third gear is at just the shift speed at 124 km/h, and top gear at 201.08.
+test used {
+  20, none  => (20_000, 1)
+  123, none => (123_000, 3)
+  124, none => (124_000, 4)
+  124, 3    => (124_000, 4)
+  120, 1    => (120_000, 3)
+  120, 5    => (120_000, 5)
+  120, 7    => (120_000, 5)
+  20, 5     => (20_000, 5)
+  201, none => (201_000, 5)
+  300, 2    => (201_081, 5)
+}
+
+test "a gearbox that's slower than the lowest setting goes as fast as it can" {
+  expect Cruise(Gearbox([240], 3000), 20, each(none, some(7))) == Cruise { pace: 15_000, gear: 0 }
+}
