@@ -1,3 +1,4 @@
+import ./plan { Plan }
 import ./trip { Trip }
 
 fn order(classic: Classic) -> Text {
@@ -25,14 +26,15 @@ test "their rhythms are as their stories say" {
 }
 
 test "each shifts on its way, but not so near the listener as to hide the falling pitch" {
-  times = Trip(each(Classic.all).engine(), 10).shift_times()
+  times = Trip(each(Classic.all).engine(), Plan { setback: 10 }).shift_times()
   expect times.size >= 3
   expect times.filter(time => 7.2 < time < 8.8) == []
 }
 
 test "an engine that's dreamed up has several cylinders, and gets out of first gear" (seed: u32) {
   engine = dream_up(seed)
-  expect engine.cylinders.size >= 2 and not Trip(engine, 10).shift_times().is_empty()
+  expect engine.cylinders.size >= 2
+    and not Trip(engine, Plan { setback: 10 }).shift_times().is_empty()
 }
 
 test "a surprise is known for one until any part of it is changed" (seed: u32) {

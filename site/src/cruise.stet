@@ -1,5 +1,6 @@
 // The runs in which the car is already moving, at a speed and in a gear that were asked for.
-import ./gearbox { Gearbox }
+import ./driver { Car, idle_rpm, run_seconds, steps_per_second }
+import ./gearbox { Gearbox, Rpm }
 import ./plan { GearNumber, Speed, highest_speed }
 
 // A road speed in meters an hour. Whole numbers leave no rounding by which an engine that's at just
@@ -8,6 +9,9 @@ pub type Pace = Int where 0 <= it <= 1000 * highest_speed
 
 // A pace times a ratio is an engine speed, in parts of which so many make 1 rpm.
 const parts_per_rpm = 1200
+
+const step_count = run_seconds * steps_per_second
+const cruising_throttle = 0.7
 
 // What's used, of the speed and the gear that were asked for.
 pub data Cruise { pace: Pace, gear: Size }
@@ -50,4 +54,34 @@ pub fn Cruise.new(gearbox: Gearbox, speed: Speed, chosen: GearNumber?) -> Cruise
     pace: min(1000 * speed, fastest),
     gear: Int(chosen else 1).clamp(auto_gear(gearbox, speed) + 1, gearbox.ratios.size) - 1,
   }
+}
+
+pub fn meters_a_second(pace: Pace) -> F64 { F64(pace) / 3600.0 }
+
+// Where the wheels would turn the engine below idle, the clutch slips and it idles.
+fn revs(gearbox: Gearbox, gear: Size, pace: Pace) -> Rpm {
+  of_wheels = (pace * gearbox.ratios[gear] + parts_per_rpm / 2) / parts_per_rpm
+  max(of_wheels, idle_rpm(gearbox.shift_rpm))
+}
+
+// Where a car is one step later, by when it has come to this speed.
+fn next_position(car: Car, speed: F64) -> F64 {
+  car.position + (car.speed + speed) / 2.0 / F64(steps_per_second)
+}
+
+// The car at every step of a steady run.
+pub fn hold(gearbox: Gearbox, cruise: Cruise) -> List<Car> {
+  first = Car {
+    rpm: revs(gearbox, cruise.gear, cruise.pace),
+    gear: cruise.gear,
+    speed: meters_a_second(cruise.pace),
+    throttle: cruising_throttle,
+  }
+
+  var cars: List<Car> = [first]
+  for step in 0..step_count {
+    cars.push(Car { ..first, position: next_position(cars[step], first.speed) })
+  }
+
+  cars
 }

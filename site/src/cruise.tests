@@ -1,10 +1,8 @@
-import ./classics { Classic }
-
-fn thunder() -> Gearbox { Classic.cross_plane.engine().gearbox }
+import ./examples { thunder }
 
 // Rolling Thunder's pace, and its gear as the page counts it.
 fn used(speed: Speed, chosen: GearNumber?) -> (Int, Int) {
-  cruise = Cruise(thunder(), speed, chosen)
+  cruise = Cruise(thunder().gearbox, speed, chosen)
   (cruise.pace, cruise.gear + 1)
 }
 
@@ -24,4 +22,17 @@ test used {
 
 test "a gearbox that's slower than the lowest setting goes as fast as it can" {
   expect Cruise(Gearbox([240], 3000), 20, each(none, some(7))) == Cruise { pace: 15_000, gear: 0 }
+}
+
+fn steady_rpm(speed: Speed, chosen: GearNumber?) -> Int {
+  hold(thunder().gearbox, Cruise(thunder().gearbox, speed, chosen))[0].rpm
+}
+
+test steady_rpm {
+  120, none => 6000
+  123, none => 6150
+  124, none => 4547
+  120, 5    => 3700
+  20, 5     => 885
+  300, none => 6200
 }

@@ -13,7 +13,7 @@ const steps_per_shift = 12
 const grip = 9.0
 const drag = 0.0005
 
-// Position is in meters from the start line, and speed is in meters a second.
+// Position is in meters from where the run begins, and speed is in meters a second.
 pub data Car {
   rpm: Rpm,
   gear: Size = 0,
@@ -109,7 +109,8 @@ fn Car.rev_toward(edit self, target: F64, share: F64, gearbox: Gearbox) {
   @rpm = next.round().to_int_clamped(idle_rpm(gearbox.shift_rpm), gearbox.shift_rpm)
 }
 
-// The car at any time. It stands on the line before its run, and stays as it ended after it.
+// The car at any time. Before its run it goes at its first speed, so it may be standing on the
+// line. After its run it stays as it ended.
 pub fn car_at(cars: [Car], seconds: F64) -> Car {
   // Between two steps it's in the first one's gear, and its engine speed is between theirs.
   claim every at in 1..cars.size {
@@ -123,10 +124,11 @@ pub fn car_at(cars: [Car], seconds: F64) -> Car {
   step = place.to_int_clamped(0, cars.size - 2)
   share = (place - F64(step)).clamp(0.0, 1.0)
   (before, after) = (cars[step], cars[step + 1])
+  run_up = before.speed * min(seconds, 0.0)
   Car {
     ..before,
     rpm: before.rpm + (F64(after.rpm - before.rpm) * share).to_int_clamped(),
-    position: before.position + (after.position - before.position) * share,
+    position: before.position + (after.position - before.position) * share + run_up,
   }
 }
 

@@ -1,4 +1,5 @@
 // Plain engines for the tests, with numbers that are easy to work with by hand.
+import ./classics { Classic }
 import ./engine { Angle, Cylinder, Engine, Side }
 import ./gearbox { Gearbox }
 
@@ -28,4 +29,11 @@ pub fn cruiser() -> Engine {
     muffler: 100,
     gearbox: Gearbox([40], 3000),
   }
+}
+
+pub fn thunder() -> Engine { Classic.cross_plane.engine() }
+
+// Rolling Thunder with a top gear of 2.0, which is good for 372 km/h.
+pub fn long_legged() -> Engine {
+  Engine { ..thunder(), gearbox: Gearbox([118, 80, 60, 44, 20], 6200) }
 }

@@ -5,7 +5,7 @@ import ./bench { Bench, spin }
 import ./driver { Car }
 import ./engine { Engine, Percent }
 import ./pacing
-import ./plan { Setback }
+import ./plan { Plan, Setback }
 import ./recording { Recording, record }
 import ./speaker { AudioClock }
 import ./trip { Trip, end_time }
@@ -29,7 +29,7 @@ pub var recording: Recording? = none
 
 // A new name doesn't change the sound.
 live unnamed = Engine { ..workshop.engine, name: "" }
-pub live trip = Trip(@unnamed, @setback)
+pub live trip = Trip(@unnamed, Plan { setback: @setback })
 pub live car = if @mode == :revving { @standing_car } else { @trip.car(@time) }
 
 // How long the audio has stood still while there was something for it to play.
@@ -84,8 +84,8 @@ task keep_recording {
 
 // It's of the engine and the place as they are at the call, whatever changes during the wait.
 pub fn make_recording() -> Recording {
-  (engine, meters) = (@unnamed, @setback)
-  await worker.run(() => record(engine, meters)) else record(engine, meters)
+  (engine, planned) = (@unnamed, Plan { setback: @setback })
+  await worker.run(() => record(engine, planned)) else record(engine, planned)
 }
 
 // A change to the engine holds the car until there's a new recording, and then it carries on.

@@ -2,13 +2,13 @@
 // voice as it was when the sound set off, and the pitch falls because that delay shrinks and then
 // grows.
 import ./crank { sample_rate }
-import ./driver { car_at, drive, run_seconds }
+import ./driver { car_at, run_seconds }
 import ./engine { Engine }
 import ./filters { LowPass }
 import ./level { Level, ceiling, limit }
-import ./plan { Setback }
+import ./plan { Plan }
 import ./plot { peak }
-import ./trip { Spot, Trip }
+import ./trip { Spot, Trip, cars_of }
 import ./voice { Voice }
 
 const sample_count = run_seconds * sample_rate
@@ -27,12 +27,12 @@ const fade_out_samples = sample_rate
 
 pub data Recording { left: List<Level>, right: List<Level> } where left.size == right.size
 
-pub fn record(engine: Engine, setback: Setback) -> Recording {
+pub fn record(engine: Engine, plan: Plan) -> Recording {
   claim before sound_at_car(sounded, trip) {
-    sounded == engine and identical(trip.cars, drive(engine))
+    sounded == engine and identical(trip.cars, cars_of(engine, plan))
   }
 
-  trip = Trip(engine, setback)
+  trip = Trip(engine, plan)
   source = sound_at_car(engine, trip)
   (left, right) = (sound_at_ear(source, trip, -1.0), sound_at_ear(source, trip, 1.0))
   gain = loudest / max(peak(left), peak(right))
@@ -49,19 +49,23 @@ pub fn outline(levels: [Level], parts: Int) -> List<F64> {
 
 fn seconds_at(sample: Int) -> F64 { F64(sample) / F64(sample_rate) }
 
+// The sound at the car begins this many samples before the recording does.
+fn early_samples(trip: Trip) -> Int { trip.head_start() * sample_rate }
+
 fn sound_at_car(engine: Engine, trip: Trip) -> List<F64> {
   claim before Voice.new(voiced) { voiced == engine }
-  claim if succeeds { Voice.next.calls.size == sample_count }
+  claim if succeeds { Voice.next.calls.size == early_samples(trip) + sample_count }
 
   // Each sample is made at the engine speed and the throttle that the driver has at that instant.
   claim before Voice.next(_, rpm, throttle) {
-    car = car_at(trip.cars, F64(Voice.next.calls.size) / F64(sample_rate))
+    car = car_at(trip.cars, F64(Voice.next.calls.size - early_samples(trip)) / F64(sample_rate))
     rpm == car.rpm and identical(throttle, car.throttle)
   }
 
   var voice = Voice(engine)
-  List.filled_by(sample_count, sample => {
-    car = trip.car(seconds_at(sample))
+  early = early_samples(trip)
+  List.filled_by(early + sample_count, sample => {
+    car = trip.car(seconds_at(sample - early))
     voice.next(car.rpm, car.throttle)
   })
 }
@@ -90,7 +94,7 @@ fn Route.arrival(self, trip: Trip, sample: Int) -> Arrival {
   distance = trip.distance(@spot, sent)
   toward_ear = @facing * (trip.car(sent).position - @spot.along) / distance
   Arrival {
-    place: sent * F64(sample_rate),
+    place: sent * F64(sample_rate) + F64(early_samples(trip)),
     // In the open the power would be 1, but then small speakers would lose the start of the run.
     gain: @share * (1.0 + 0.45 * toward_ear) / distance.pow(0.6),
     cutoff_hertz: 16_000.0 / (1.0 + distance / 40.0),

@@ -2,8 +2,9 @@ import codec
 import math { tau }
 import sha256
 import ./classics { Classic }
-import ./examples { cruiser, firing_at }
+import ./examples { cruiser, firing_at, long_legged, thunder }
 import ./gearbox { Gearbox }
+import ./plan { Setback }
 import ./wav
 
 fn second(levels: [Level], start: Int) -> [Level] {
@@ -42,14 +43,14 @@ fn four_speed() -> Engine {
 fn volume(levels: [Level]) -> Int { levels.sum(level => Int(level).abs()) / levels.size }
 
 test "a 300 Hz engine at 25 m/s is heard at 324 Hz as it comes, and 280 Hz as it goes" {
-  recording = record(cruiser(), 4)
+  recording = record(cruiser(), Plan { setback: 4 })
   expect strongest_note(second(recording.left, 5)) == 324
   expect strongest_note(second(recording.right, 11)) == 280
 }
 
 test "each gear change drops the recorded pitch by the step between the gears" {
-  trip = Trip(four_speed(), 4)
-  left = record(four_speed(), 4).left
+  trip = Trip(four_speed(), Plan { setback: 4 })
+  left = record(four_speed(), Plan { setback: 4 }).left
   expect trip.shift_times().size == 3
 
   // The engine fires three times for each meter, times the gear's ratio.
@@ -65,8 +66,8 @@ test "each gear change drops the recorded pitch by the step between the gears" {
 }
 
 test "the recorded pitch is the one that the page shows, all the way through the gears" {
-  trip = Trip(four_speed(), 10)
-  recording = record(four_speed(), 10)
+  trip = Trip(four_speed(), Plan { setback: 10 })
+  recording = record(four_speed(), Plan { setback: 10 })
   for quarter in 8..52 {
     seconds = F64(quarter) / 4.0
     heard = trip.heard(seconds)
@@ -78,16 +79,17 @@ test "the recorded pitch is the one that the page shows, all the way through the
 }
 
 test "nothing is heard until the first sound has crossed the air" {
-  trip = Trip(cruiser(), 30)
+  trip = Trip(cruiser(), Plan { setback: 30 })
   travel = trip.listener.along.hypot(30.0) / 343.0
-  first = record(cruiser(), 30).left.find_where(level => level != 0) else panic("It's silent.")
+  first = record(cruiser(), Plan { setback: 30 }).left.find_where(level => level != 0)
+    else panic("It's silent.")
 
   // The pipes add 76 samples, which is under 2 ms.
   expect travel < seconds_at(first) < travel + 0.002
 }
 
 test "the car comes from the left, is loudest as it passes, and fades away on the right" {
-  Recording { left, right } = record(cruiser(), 8)
+  Recording { left, right } = record(cruiser(), Plan { setback: 8 })
   expect volume(second(left, 5)) > 2 * volume(second(right, 5))
   expect volume(second(right, 11)) > 2 * volume(second(left, 11))
   expect volume(second(left, 7)) > volume(second(left, 5))
@@ -107,7 +109,7 @@ test "the fiercest and the faintest engines are both plain to hear, and clear of
   for edit cylinder in fierce.cylinders { (cylinder.angle, cylinder.header) = (0, 73) }
   faint = Engine { ..firing_at([0]), muffler: 100, gearbox: Gearbox([20], 3000) }
 
-  recording = record(each(fierce, faint), each(4, 60))
+  recording = record(each(fierce, faint), Plan { setback: each(4, 60) })
   most = (recording.left + recording.right).map(level => Int(level).abs()).max() else 0
   expect most == 14_322
 }
@@ -126,7 +128,7 @@ test "a click is heard once across the road, and again more weakly from the wall
   (setback, direct_ms, echo_ms) = each((10, 29.0, 111.0), (60, 175.0, 257.0))
   var click = List.filled(sample_count, 0.0)
   click[8 * sample_rate] = 1.0
-  sound = sound_at_ear(click, Trip(cruiser(), setback), each(-1.0, 1.0))
+  sound = sound_at_ear(click, Trip(cruiser(), Plan { setback }), each(-1.0, 1.0))
 
   halfway = 8.0 + (direct_ms + echo_ms) / 2000.0
   (direct_time, direct) = loudest_between(sound, 0.0, halfway)
@@ -137,7 +139,7 @@ test "a click is heard once across the road, and again more weakly from the wall
 }
 
 fn fingerprint(classic: Classic, setback: Setback) -> Text {
-  codec.hex(sha256.sha256(wav.encode(record(classic.engine(), setback)))[..8])
+  codec.hex(sha256.sha256(wav.encode(record(classic.engine(), Plan { setback })))[..8])
 }
 
 // These were taken when Flat out was the only run, and it has to stay the same, sample for sample.
@@ -152,4 +154,35 @@ test fingerprint {
   :flat_plane, 4   => "363388cdebf800f3"
   :v10, 10         => "e89506a12cd9052a"
   :v12, 60         => "d632fe391fb4ad4d"
+}
+
+// The strongest note within a tenth of a guess, in the fifth of a second around a time.
+fn note_near(guess: Int, levels: [Level], seconds: F64) -> F64 {
+  middle = (seconds * 44_100.0).to_int_clamped()
+  notes = List.filled_by(guess / 5, at => guess * 9 / 10 + at)
+  F64(notes.max_by(hertz => strength_at(levels[middle - 4410..middle + 4410], hertz)) else 0)
+}
+
+test "400 steady firings a second are recorded as 443 as the car comes, and 365 as it goes" {
+  recording = record(thunder(), Plan { run: :steady })
+  for ear in [recording.left, recording.right] {
+    expect note_near(443, ear, 4.0).is_near(443.0, 4.0)
+    expect note_near(365, ear, 11.0).is_near(365.0, 3.0)
+  }
+}
+
+test "a car that starts 667 m away is in the recording at 0.5 s" {
+  left = record(long_legged(), Plan { run: :steady, speed: 300 }).left
+  expect note_near(440, left, 0.5).is_near(440.0, 4.0)
+}
+
+test "the fastest and farthest car is heard from the fade-in on, and so is its echo" {
+  plan = Plan { run: :steady, speed: 350, setback: 60 }
+  left = record(long_legged(), plan).left
+  expect volume(left[2205..4410]) > volume(second(left, 1)) / 2 > 100
+
+  // The pipes have had half a second to fill, too.
+  trip = Trip(long_legged(), plan)
+  echo = Route { spot: Spot { ..trip.listener, aside: -88.0 }, facing: 1.0, share: 1.0 }
+  expect echo.arrival(trip, 0).place > 22_050.0
 }

@@ -1,7 +1,8 @@
 // One trip past the listener, and the time that its sound takes to cross the air.
+import ./cruise { Cruise, hold }
 import ./driver { Car, car_at, drive, run_seconds, shift_times }
 import ./engine { Engine }
-import ./plan { Setback }
+import ./plan { Plan }
 
 // In meters a second.
 pub const speed_of_sound = 343.0
@@ -10,17 +11,32 @@ pub const speed_of_sound = 343.0
 pub const passing_time = 8.0
 pub const end_time = F64(run_seconds)
 
-// A place in meters: along the road from the start line, and to one side of it.
+// A place in meters: along the road from where the run begins, and to one side of it.
 pub data Spot { along: F64, aside: F64 }
 
 pub data Trip { cars: List<Car>, listener: Spot }
 
-pub fn Trip.new(engine: Engine, setback: Setback) -> Trip {
-  claim identical(result.cars, drive(engine))
+// The car at every step of the run that's been chosen.
+pub fn cars_of(engine: Engine, plan: Plan) -> List<Car> {
+  gearbox = engine.gearbox
+  match plan.run {
+    :flat_out => drive(engine)
+    :steady => hold(gearbox, Cruise(gearbox, plan.speed, plan.gear))
+  }
+}
 
-  cars = drive(engine)
-  listener = Spot { along: car_at(cars, passing_time).position, aside: F64(setback) }
+pub fn Trip.new(engine: Engine, plan: Plan) -> Trip {
+  claim identical(result.cars, cars_of(engine, plan))
+
+  cars = cars_of(engine, plan)
+  listener = Spot { along: car_at(cars, passing_time).position, aside: F64(plan.setback) }
   Trip { cars, listener }
+}
+
+// For how many seconds the car has been making its sound when the recording begins. At 350 km/h,
+// the first echo that's heard has been 3.2 s on its way.
+pub fn Trip.head_start(self) -> Size {
+  if @cars[0].speed > 0.0 { 4 } else { 0 }
 }
 
 pub fn Trip.car(self, time: F64) -> Car { car_at(@cars, time) }

@@ -1,6 +1,7 @@
 import test_tabs { BrowserTab, css, wait }
 import ../classics { Classic }
 import ../examples { cruiser, firing_at }
+import ../plan { Plan }
 import ../recording { record }
 import ../speaker { AudioClock }
 import ../visits { FakeAudioClock, open_with }
@@ -66,7 +67,8 @@ test "a recording that's saved straight after a change is of the new engine and 
   tab.click("Save recording")
   wait(1s)
   expect tab.downloads().map(file => file.name) == ["potato-potato.wav"]
-  is_same = tab.downloads()[0].body == wav.encode(record(Classic.v_twin.engine(), 25))
+  is_same =
+    tab.downloads()[0].body == wav.encode(record(Classic.v_twin.engine(), Plan { setback: 25 }))
   expect is_same
 }
 
@@ -98,7 +100,7 @@ test "each press of Save recording saves what was shown at that moment, whatever
   }
 
   wait(1s)
-  expected = wav.encode(record(Classic.v_twin.engine(), 25))
+  expected = wav.encode(record(Classic.v_twin.engine(), Plan { setback: 25 }))
   expect tab.downloads().size == if next == :save { 2 } else { 1 }
   for file in tab.downloads() {
     is_same = file.body == expected
