@@ -6,6 +6,7 @@ import ./garage
 import ./player
 import ./speaker { AudioClock, BrowserAudioClock }
 import ./views/controls { Controls }
+import ./views/cruising { Cruising }
 import ./views/editor { Editor }
 import ./views/rhythm { Rhythm }
 import ./views/shelf { Shelf }
@@ -61,6 +62,7 @@ view Page() {
     <Shelf/>
     <Stage/>
     <Controls/>
+    if player.plan.run != :flat_out { <Cruising/> }
     <Tape/>
     <div class="workbench">
       <Editor/>

@@ -1,11 +1,12 @@
 // What's being heard, and the recording of the engine that's in the workshop.
+import storage
 import worker
 import widgets/toasts
 import ./bench { Bench, spin }
 import ./driver { Car }
 import ./engine { Engine, Percent }
 import ./pacing
-import ./plan { Plan, Setback }
+import ./plan { Plan }
 import ./recording { Recording, record }
 import ./speaker { AudioClock }
 import ./trip { Trip, end_time }
@@ -14,7 +15,9 @@ import ./workshop
 pub type Mode = silent | driving | revving
 
 pub var mode = Mode.silent
-pub var setback: Setback = 10
+
+live saved_plan = storage.slot("plan", Plan {})
+pub live plan = @saved_plan.value
 
 // How many seconds of the trip have gone by.
 pub var time = 0.0
@@ -24,12 +27,12 @@ pub var pedal: Percent = 15
 pub var seconds_revved = 0.0
 var standing_car = Car { rpm: 1 }
 
-// This is none while it's being made, so it's never a recording of an earlier engine.
+// This is none while it's being made, so it's never a recording of an earlier engine or run.
 pub var recording: Recording? = none
 
 // A new name doesn't change the sound.
 live unnamed = Engine { ..workshop.engine, name: "" }
-pub live trip = Trip(@unnamed, Plan { setback: @setback })
+pub live trip = Trip(@unnamed, @plan)
 pub live car = if @mode == :revving { @standing_car } else { @trip.car(@time) }
 
 // How long the audio has stood still while there was something for it to play.
@@ -61,7 +64,7 @@ pub fn seek(seconds: F64) {
   @seek_count += 1
 }
 
-pub fn stand_back(meters: Setback) { @setback = meters }
+pub fn change_plan(apply: pure fn(edit Plan)) { @saved_plan.change(apply) }
 
 pub fn press_pedal(percent: Percent) { @pedal = percent }
 
@@ -73,7 +76,7 @@ pub action blip() {
 }
 
 task keep_recording {
-  restart on @unnamed, @setback
+  restart on @unnamed, @plan
 
   @recording = none
 
@@ -82,13 +85,14 @@ task keep_recording {
   @recording = await make_recording()
 }
 
-// It's of the engine and the place as they are at the call, whatever changes during the wait.
+// It's of the engine and the plan as they are at the call, whatever changes during the wait.
 pub fn make_recording() -> Recording {
-  (engine, planned) = (@unnamed, Plan { setback: @setback })
+  (engine, planned) = (@unnamed, @plan)
   await worker.run(() => record(engine, planned)) else record(engine, planned)
 }
 
-// A change to the engine holds the car until there's a new recording, and then it carries on.
+// A change to the engine or the plan holds the car until there's a new recording, and then it
+// carries on.
 task drive {
   run while @mode == :driving and @recording is not none
 

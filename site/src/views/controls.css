@@ -15,6 +15,9 @@
 .primary { background: var(--orange); color: var(--background) }
 .primary:hover { background: var(--gold) }
 
+.runs { height: 2.75rem }
+.runs button { height: 100% }
+
 .story { flex: 1; margin: 0 0 0 0.5rem; color: var(--muted-foreground) }
 .story b { color: var(--foreground) }
 
@@ -32,4 +35,7 @@
 
 @media (max-width: 30rem) {
   .controls > button { flex: 1 1 40%; min-width: 0 }
+  .runs { flex: 1 1 100%; order: 1; height: 2.25rem }
+  .runs button { flex: 1 }
+  .pedal, .waiting { order: 2 }
 }

@@ -1,5 +1,6 @@
 // The buttons that make a sound. They stay in sight while someone works on the engine.
 import icons { Icon }
+import ../plan { Run }
 import ../player
 import ../words
 import ../workshop
@@ -14,6 +15,16 @@ pub view Controls() {
         <Icon name={icons.play}/>"Drive past"
       }
     </button>
+    <div class="segmented runs" role="group" aria-label="The run">
+      for run in Run.all {
+        <button
+          aria-pressed={player.plan.run == run}
+          on.click={player.change_plan(it => it.run = run)}
+        >
+          {run.label}
+        </button>
+      }
+    </div>
     <button on.click={player.toggle(:revving)}>
       <Icon name={icons.power}/>
       if player.mode == :revving { "Switch off" } else { "Run it live" }

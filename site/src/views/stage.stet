@@ -51,11 +51,11 @@ view Listener() {
     <div class="setback">
       <Slider
         label="From the road"
-        amount={player.setback}
-        shown="{player.setback} m"
+        amount={player.plan.setback}
+        shown="{player.plan.setback} m"
         low={nearest_listener}
         high={farthest_listener}
-        on.slide={player.stand_back(value)}
+        on.slide={player.change_plan(it => it.setback = value)}
       />
     </div>
   </div>
