@@ -1,4 +1,5 @@
 import ./examples { thunder }
+import ./words
 
 // Rolling Thunder's pace, and its gear as the page counts it.
 fn used(speed: Speed, chosen: GearNumber?) -> (Int, Int) {
@@ -35,4 +36,15 @@ test steady_rpm {
   120, 5    => 3700
   20, 5     => 885
   300, none => 6200
+}
+
+test "a car at its top speed is shown at the speed that the workshop gives for that gear" {
+  for shift_rpm in 3000..=18_000 by 100 {
+    for ratio in 20..=240 {
+      gearbox = Gearbox([ratio], shift_rpm)
+      pace = Cruise(gearbox, 350, none).pace
+      if pace == 350_000 { continue }
+      expect words.speed(meters_a_second(pace)) == words.speed(gearbox.top_speed(0))
+    }
+  }
 }

@@ -3,7 +3,7 @@ import storage
 import worker
 import widgets/toasts
 import ./bench { Bench, spin }
-import ./driver { Car }
+import ./driver { Car, idle_rpm }
 import ./engine { Engine, Percent }
 import ./pacing
 import ./plan { Plan }
@@ -33,6 +33,9 @@ pub var recording: Recording? = none
 // A new name doesn't change the sound.
 live unnamed = Engine { ..workshop.engine, name: "" }
 pub live trip = Trip(@unnamed, @plan)
+
+// What the pictures and the readings show. A live engine's car stands still, whatever the run.
+pub live shown_trip = if @mode == :revving { @trip.standing() } else { @trip }
 pub live car = if @mode == :revving { @standing_car } else { @trip.car(@time) }
 
 // How long the audio has stood still while there was something for it to play.
@@ -54,7 +57,7 @@ pub fn toggle(wanted: Mode) {
   @mode = wanted
   if wanted == :revving {
     @time = 0.0
-    @standing_car = @trip.car(0.0)
+    @standing_car = Car { rpm: idle_rpm(@unnamed.gearbox.shift_rpm) }
   }
 }
 

@@ -1,5 +1,5 @@
 import test_tabs { BrowserTab, css, wait }
-import ./examples { cruiser, firing_at }
+import ./examples { cruiser, firing_at, thunder }
 import ./visits { FakeAudioClock, open_with }
 
 with test_tabs, AudioClock = FakeAudioClock {}
@@ -75,6 +75,20 @@ test "a live engine follows the pedal, and falls back after a blip" {
   expect dashboard(tab)[0] == "1,825 rpm"
   tab.click("Switch off")
   expect not tab.is_visible("Blip")
+}
+
+test "a live engine's car stands still, even if Steady is chosen" {
+  set_time_limit(2m)
+  tab = open_with(thunder())
+  tab.click("Steady")
+  tab.click("Run it live")
+  expect dashboard(tab)[1..] == ["1 of 5", "0 km/h"]
+  tab.type("Pedal", "40")
+  wait(3s)
+  expect dashboard(tab) == ["3,011 rpm", "1 of 5", "0 km/h"]
+  expect tab.texts(css(".hearing dd")) == ["0.78 s late", "0.0 semitones"]
+  tab.click("Switch off")
+  expect dashboard(tab) == ["6,000 rpm", "3 of 5", "120 km/h"]
 }
 
 test "driving and running live each put a stop to the other" {

@@ -39,9 +39,18 @@ pub fn Trip.head_start(self) -> Size {
   if @cars[0].speed > 0.0 { 4 } else { 0 }
 }
 
+// The same listener, and a car that never leaves the place where its run begins.
+pub fn Trip.standing(self) -> Trip {
+  Trip { cars: List.filled(2, Car { rpm: @cars[0].rpm }), listener: @listener }
+}
+
 pub fn Trip.car(self, time: F64) -> Car { car_at(@cars, time) }
 
 pub fn Trip.shift_times(self) -> List<F64> { shift_times(@cars) }
+
+pub fn Trip.gears_used(self) -> List<Size> {
+  @cars.chunks_by(car => car.gear).map(stretch => stretch[0].gear)
+}
 
 pub fn Trip.distance(self, spot: Spot, time: F64) -> F64 {
   (@car(time).position - spot.along).hypot(spot.aside)

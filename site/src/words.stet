@@ -1,8 +1,9 @@
 // How the page writes its figures.
 
-pub fn kilometers_per_hour(meters_per_second: F64) -> Text {
-  "{(meters_per_second * 3.6).to_fixed(0)} km/h"
-}
+// In whole km/h, without the unit.
+pub fn speed(meters_per_second: F64) -> Text { (meters_per_second * 3.6).to_fixed(0) }
+
+pub fn kilometers_per_hour(meters_per_second: F64) -> Text { "{speed(meters_per_second)} km/h" }
 
 pub fn signed(value: F64) -> Text {
   digits = value.abs().to_fixed(1)

@@ -51,7 +51,8 @@ fn explanation(gearbox: Gearbox, asked: Plan) -> Text {
   used = Cruise(gearbox, asked.speed, asked.gear)
   var sentences = List<Text>()
   if used.pace < 1000 * asked.speed {
-    sentences.push("The gears allow no more than {most(used, asked.speed)}, so that's its speed.")
+    limit = most(used, asked.speed)
+    sentences.push("The gears allow no more than {limit} km/h, so that's its speed.")
   }
 
   if asked.gear is some(number) and number != used.gear + 1 {
@@ -69,6 +70,6 @@ fn explanation(gearbox: Gearbox, asked: Plan) -> Text {
 
 // Rounding mustn't turn the limit into the very speed that was too much.
 fn most(used: Cruise, asked: Speed) -> Text {
-  rounded = words.kilometers_per_hour(meters_a_second(used.pace))
-  if rounded != "{asked} km/h" { rounded } else { "{used.pace / 1000}.{used.pace / 100 % 10} km/h" }
+  rounded = words.speed(meters_a_second(used.pace))
+  if rounded != "{asked}" { rounded } else { "{used.pace / 1000}.{used.pace / 100 % 10}" }
 }

@@ -12,13 +12,14 @@ const chart_height = 230.0
 
 pub view Gears() {
   live gearbox = workshop.engine.gearbox
-  live gears_used = player.trip.shift_times().size + 1
+  live gears_used = player.trip.gears_used()
 
   <div class="editor">
     <div>
       <Chart gearbox={@gearbox} gears_used={@gears_used}/>
       <p class="hint">
-        "The driver shifts up on reaching the dashed line, and holds it there once the gears run out."
+        "Flat out, the driver shifts up on reaching the dashed line, and holds it there once the "
+        "gears run out."
       </p>
     </div>
     <div class="gears">
@@ -51,16 +52,16 @@ pub view Gears() {
         />
       }
       <p class="hint">"A ratio is the engine's turns for each turn of the wheels."</p>
-      if @gears_used < @gearbox.ratios.size {
+      if player.plan.run == :flat_out and @gears_used.size < @gearbox.ratios.size {
         <p class="hint unreached">
-          "The run ends before the driver gets to gear {@gears_used + 1}."
+          "The run ends before the driver gets to gear {@gears_used.size + 1}."
         </p>
       }
     </div>
   </div>
 }
 
-view Chart(gearbox: Gearbox, gears_used: Int) {
+view Chart(gearbox: Gearbox, gears_used: List<Size>) {
   live fastest = gearbox.top_speed(gearbox.top_gear())
 
   <svg
@@ -82,7 +83,7 @@ view Chart(gearbox: Gearbox, gears_used: Int) {
       (left, right) =
         ((chart_width * from / @fastest).round(), (chart_width * to / @fastest).round())
       climb = "M{left} {(chart_height * (1.0 - from / to)).round()}L{right} 0"
-      <g class="gear" class.unused={gear >= gears_used}>
+      <g class="gear" class.unused={not gears_used.has(gear)}>
         <path class="area" d="{climb}V{chart_height}H{left}Z"/>
         <path class="climb" d={climb}/>
         <text x={right} y="-8" text-anchor="middle">"{gear + 1}"</text>

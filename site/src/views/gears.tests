@@ -40,3 +40,10 @@ test "with one gear the driver never shifts, and holds the shift speed" {
   tab.click("Add a gear")
   expect tab.texts(css(".dashboard dd")) == ["6,000 rpm", "2 of 2", "72 km/h"]
 }
+
+test "in Steady the chart picks out the one gear that's used" {
+  tab = open_gears()
+  tab.click("Steady")
+  tab.type("Speed slider", "100")
+  expect tab.texts(css(".unused")) == ["1", "2", "4"] and tab.count(css(".unreached")) == 0
+}

@@ -8,8 +8,8 @@ const rings_per_second = 12.0
 const ring_count = 16
 
 pub view Overhead(trip: Trip, time: F64) {
-  // The start line is in the picture, and so is the farthest listener.
-  live scale = 160.0 / max(trip.listener.along, 110.0)
+  // The place where the car is first heard is in the picture, and so is the farthest listener.
+  live scale = 160.0 / max(trip.listener.along - trip.heard(0.0).car.position, 110.0)
   live start_x = listener_x - trip.listener.along * @scale
   live car_x = @start_x + trip.car(time).position * @scale
   live heard_x = @start_x + trip.heard(time).car.position * @scale
@@ -22,7 +22,7 @@ pub view Overhead(trip: Trip, time: F64) {
     aria-label="The road from above, with rings of sound spreading from the car"
   >
     <path class="road" d="M-360 {road_y}H720"/>
-    for age, sent in ring_times(time) key age {
+    for age, sent in ring_times(trip, time) key age {
       <circle
         class="ring"
         cx={@start_x + trip.car(sent).position * @scale}
@@ -45,9 +45,9 @@ pub view Overhead(trip: Trip, time: F64) {
 }
 
 // When each ring set off, newest first.
-fn ring_times(time: F64) -> List<F64> {
+fn ring_times(trip: Trip, time: F64) -> List<F64> {
   newest = (time * rings_per_second).floor()
   List
     .filled_by(ring_count, age => (newest - F64(age)) / rings_per_second)
-    .filter(sent => 0.0 <= sent <= time)
+    .filter(sent => -F64(trip.head_start()) <= sent <= time)
 }

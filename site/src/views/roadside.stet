@@ -8,7 +8,7 @@ const width = 900.0
 // The road is drawn shorter than the car's own scale would have it, or it would only be a blur.
 const pixels_per_meter = 18.0
 
-pub view Roadside(engine: Engine, car: Car, time: F64, listener_along: F64) {
+pub view Roadside(engine: Engine, car: Car, time: F64, listener_along: F64, has_start_line: Bool) {
   live scroll = car.position * pixels_per_meter
   live listener_x = width / 2.0 + listener_along * pixels_per_meter - @scroll
 
@@ -31,7 +31,7 @@ pub view Roadside(engine: Engine, car: Car, time: F64, listener_along: F64) {
     </Layer>
     <Layer scroll={@scroll * 0.45}><Poplars/></Layer>
     <Layer scroll={@scroll}><Road/></Layer>
-    <path class="start-line" d="M{640.0 - @scroll} 258l14 46"/>
+    if has_start_line { <path class="start-line" d="M{640.0 - @scroll} 258l14 46"/> }
     for meters in [50, 100, 150].filter(mark => F64(mark) < listener_along - 14.0) {
       <g class="marker" transform="translate({@listener_x - F64(meters) * pixels_per_meter} 256)">
         <path d="M0 0V-34"/>

@@ -15,6 +15,7 @@ pub view Stage() {
         car={player.car}
         time={player.time + player.seconds_revved}
         listener_along={player.trip.listener.along}
+        has_start_line={player.plan.run == :flat_out}
       />
       <Dashboard/>
     </div>
@@ -39,14 +40,14 @@ view Dashboard() {
 }
 
 view Listener() {
-  live heard = player.trip.heard(player.time)
+  live heard = player.shown_trip.heard(player.time)
 
   <div class="listener">
     <dl class="readings hearing">
       <div><dt>"You hear it"</dt><dd>"{@heard.delay.to_fixed(2)} s late"</dd></div>
       <div><dt>"Shifted by"</dt><dd>"{words.signed(@heard.semitones())} semitones"</dd></div>
     </dl>
-    <Overhead trip={player.trip} time={player.time}/>
+    <Overhead trip={player.shown_trip} time={player.time}/>
     <p class="key"><span>"● where it is "</span><span>"○ where you hear it"</span></p>
     <div class="setback">
       <Slider

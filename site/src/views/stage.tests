@@ -1,5 +1,5 @@
 import test_tabs { BrowserTab, css, wait }
-import ../examples { cruiser }
+import ../examples { cruiser, long_legged }
 import ../speaker { AudioClock }
 import ../visits { FakeAudioClock, open_with }
 
@@ -40,4 +40,16 @@ test "a ring spreads from where the car was when it set off" {
   radius = tab.attribute(css(".overhead .ring:has(+ .ray)"), "r")?.to_float() else 0.0
   expect ((180.0 - center) / units_per_meter).round() == 31.0
   expect (radius / units_per_meter).round() == 429.0
+}
+
+test "a steady car has no start line, and its sound is already on its way" {
+  tab = open_with(long_legged())
+  expect (tab.count(css(".start-line")), tab.count(css(".overhead .ring"))) == (1, 1)
+  tab.click("Steady")
+  tab.type("Speed slider", "350")
+  expect (tab.count(css(".start-line")), tab.count(css(".overhead .ring"))) == (0, 16)
+
+  // It's 778 m away, and is heard from 1,085 m.
+  expect (across(tab, "heard"), across(tab, "car"), across(tab, "you")) == (20, 65, 180)
+  expect tab.texts(css(".hearing dd")) == ["3.16 s late", "+5.8 semitones"]
 }

@@ -100,7 +100,13 @@ view Playhead() {
 action save() {
   overlap if running
 
-  name = "{words.file_stem(workshop.engine.name)}.wav"
+  stem = words.file_stem(workshop.engine.name)
+  name = if player.plan.run == :flat_out {
+    "{stem}.wav"
+  } else {
+    "{stem}-{words.file_stem(player.plan.run.label)}-{words.speed(player.trip.car(0.0).speed)}.wav"
+  }
+
   recording = player.recording else await player.make_recording()
   Files.download(Files.from_bytes(name, "audio/wav", wav.encode(recording)))
 }

@@ -1,6 +1,6 @@
 import test_tabs { BrowserTab, css, wait }
 import ../classics { Classic }
-import ../examples { cruiser, firing_at }
+import ../examples { cruiser, firing_at, thunder }
 import ../plan { Plan }
 import ../recording { record }
 import ../speaker { AudioClock }
@@ -82,7 +82,7 @@ test "choosing another engine while a recording is being saved doesn't change wh
   expect tab.downloads().map(file => file.name) == ["potato-potato.wav"]
 }
 
-type Step = choose | rename | stand_back | undo | save
+type Step = choose | rename | stand_back | change_run | undo | save
 
 test "each press of Save recording saves what was shown at that moment, whatever is done next" {
   set_time_limit(2m)
@@ -95,6 +95,7 @@ test "each press of Save recording saves what was shown at that moment, whatever
     :choose => tab.click("Single")
     :rename => tab.type("Name", "Mole")
     :stand_back => tab.type("From the road", "60")
+    :change_run => tab.click("Steady")
     :undo => tab.click("Undo")
     :save => tab.click("Save recording")
   }
@@ -117,5 +118,29 @@ test "the left ear is drawn above the middle, and is the louder only until the c
     right = 50.0 - (height_at(tab, ".loudness + .loudness", second) else 100.0)
     expect left > 0.0 and right > 0.0
     expect if second < 8 { left > 2.0 * right } else { right > 2.0 * left }
+  }
+}
+
+test "a recording's name has the run and the speed that was used, except for Flat out" {
+  set_time_limit(3m)
+  tab = open_with(thunder())
+  tab.click("Steady")
+  tab.click("Save recording")
+  wait(1s)
+  tab.type("Speed slider", "300")
+  tab.click("Save recording")
+  wait(1s)
+  tab.click("Flat out")
+  tab.click("Save recording")
+  wait(1s)
+  expect tab.downloads().map(file => file.name) == [
+    "rolling-thunder-steady-120.wav",
+    "rolling-thunder-steady-201.wav",
+    "rolling-thunder.wav",
+  ]
+
+  for at, plan in [Plan { run: :steady }, Plan { run: :steady, speed: 300 }, Plan {}] {
+    is_same = tab.downloads()[at].body == wav.encode(record(thunder(), plan))
+    expect is_same
   }
 }
