@@ -1,5 +1,5 @@
 // The runs in which the car is already moving, at a speed and in a gear that were asked for.
-import ./driver { Car, idle_rpm, run_seconds, steps_per_second }
+import ./driver { Car, idle_rpm, run_seconds, steps_per_second, steps_per_shift }
 import ./gearbox { Gearbox, Rpm }
 import ./plan { GearNumber, Speed, highest_speed }
 
@@ -12,6 +12,12 @@ const parts_per_rpm = 1200
 
 const step_count = run_seconds * steps_per_second
 const cruising_throttle = 0.7
+const blip_throttle = 0.9
+
+// The brakes go on as the car passes the listener, and take off 25 km/h each second.
+const braking_step = 8 * steps_per_second
+const pace_lost_per_step = 25_000 / steps_per_second
+const steps_between_changes = steps_per_second / 2
 
 // What's used, of the speed and the gear that were asked for.
 pub data Cruise { pace: Pace, gear: Size }
@@ -84,4 +90,45 @@ pub fn hold(gearbox: Gearbox, cruise: Cruise) -> List<Car> {
   }
 
   cars
+}
+
+// The car at every step of a run that's steady until it passes the listener.
+pub fn brake(gearbox: Gearbox, cruise: Cruise) -> List<Car> {
+  var cars = hold(gearbox, cruise)
+  for step in braking_step..=step_count {
+    pace = max(cruise.pace - pace_lost_per_step * (step - braking_step), 0)
+    is_rested = cars[step - steps_between_changes].gear == cars[step - 1].gear
+    cars[step] = slowed(cars[step - 1], gearbox, pace, is_rested)
+  }
+
+  cars
+}
+
+// The car one step later, when the brakes have brought it to this pace.
+fn slowed(before: Car, gearbox: Gearbox, pace: Pace, may_change: Bool) -> Car {
+  var gear = before.gear, steps_left = max(before.shift_steps_left - 1, 0)
+  if pace == 0 {
+    steps_left = 0
+  } else if may_change and gear > 0 and has_room_to_enter(gearbox, gear - 1, pace) {
+    gear -= 1
+    steps_left = steps_per_shift
+  }
+
+  // The blip takes the engine evenly from the last gear's speed to this one's.
+  matched = revs(gearbox, gear, pace)
+  gap = if steps_left > 0 { matched - revs(gearbox, gear + 1, pace) } else { 0 }
+  speed = meters_a_second(pace)
+  Car {
+    rpm: matched - gap * steps_left / steps_per_shift,
+    gear,
+    speed,
+    position: next_position(before, speed),
+    throttle: if steps_left > 0 { blip_throttle } else { 0.0 },
+    shift_steps_left: steps_left,
+  }
+}
+
+// Whether a gear would turn the engine at 90% of its shift speed or less.
+fn has_room_to_enter(gearbox: Gearbox, gear: Size, pace: Pace) -> Bool {
+  10 * pace * gearbox.ratios[gear] <= 9 * parts_per_rpm * gearbox.shift_rpm
 }

@@ -7,7 +7,7 @@ pub const steps_per_second = 100
 
 const step_seconds = 1.0 / F64(steps_per_second)
 const launch_step = 150
-const steps_per_shift = 12
+pub const steps_per_shift = 12
 
 // The most that the tires can push, in m/s², and what the air takes away for each (m/s)².
 const grip = 9.0
@@ -132,7 +132,7 @@ pub fn car_at(cars: [Car], seconds: F64) -> Car {
   }
 }
 
-// When the driver went into second gear, third gear and so on.
+// When each gear change began.
 pub fn shift_times(cars: [Car]) -> List<F64> {
   var times = List<F64>()
   for step in 1..cars.size {

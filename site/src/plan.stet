@@ -19,6 +19,7 @@ pub type Setback = Int where nearest_listener <= it <= farthest_listener
 pub table Run | label: Str {
   flat_out    | "Flat out"
   steady      | "Steady"
+  braking     | "Braking"
 }
 
 pub Run is Json

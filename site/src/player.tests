@@ -50,6 +50,20 @@ test "another engine takes over in the middle of a drive" {
   expect tab.is_visible("Drive past")
 }
 
+test "another run takes over in the middle of a drive, once it has been recorded" {
+  set_time_limit(2m)
+  tab = open_with(thunder())
+  tab.click("Steady")
+  tab.click("Drive past")
+  wait(4s)
+  tab.click("Braking")
+  held = tab.value("Time")
+  wait(100ms)
+  expect tab.value("Time") == held and held.starts_with("3") and tab.is_visible("Pause")
+  pass(6s)
+  expect dashboard(tab)[1] == "2 of 5"
+}
+
 test "leaving the tab pauses the drive" {
   set_time_limit(2m)
   tab = open_with(cruiser())

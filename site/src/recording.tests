@@ -186,3 +186,15 @@ test "the fastest and farthest car is heard from the fade-in on, and so is its e
   echo = Route { spot: Spot { ..trip.listener, aside: -88.0 }, facing: 1.0, share: 1.0 }
   expect echo.arrival(trip, 0).place > 22_050.0
 }
+
+test "a braking car's recorded pitch is the one that the page shows, through its changes down" {
+  plan = Plan { run: :braking, speed: 130 }
+  (trip, left) = (Trip(four_speed(), plan), record(four_speed(), plan).left)
+  expect trip.gears_used() == [3, 2, 1, 0]
+  for quarter in 1..48 {
+    seconds = F64(quarter) / 4.0
+    heard = trip.heard(seconds)
+    shown = F64(heard.car.rpm) / 10.0 * heard.pitch_ratio
+    expect (note_at(left, seconds) / shown).is_near(1.0, 0.02)
+  }
+}

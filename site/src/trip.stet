@@ -1,5 +1,5 @@
 // One trip past the listener, and the time that its sound takes to cross the air.
-import ./cruise { Cruise, hold }
+import ./cruise { Cruise, brake, hold }
 import ./driver { Car, car_at, drive, run_seconds, shift_times }
 import ./engine { Engine }
 import ./plan { Plan }
@@ -22,6 +22,7 @@ pub fn cars_of(engine: Engine, plan: Plan) -> List<Car> {
   match plan.run {
     :flat_out => drive(engine)
     :steady => hold(gearbox, Cruise(gearbox, plan.speed, plan.gear))
+    :braking => brake(gearbox, Cruise(gearbox, plan.speed, plan.gear))
   }
 }
 
@@ -48,6 +49,7 @@ pub fn Trip.car(self, time: F64) -> Car { car_at(@cars, time) }
 
 pub fn Trip.shift_times(self) -> List<F64> { shift_times(@cars) }
 
+// The gear that it starts in, and then the one that each change enters.
 pub fn Trip.gears_used(self) -> List<Size> {
   @cars.chunks_by(car => car.gear).map(stretch => stretch[0].gear)
 }

@@ -15,6 +15,7 @@ const points = 326
 
 pub view Tape() {
   live heard = List.filled_by(points, at => player.trip.heard(time_of(at)))
+  live gears = player.trip.gears_used()
 
   <section class="panel" aria-label="The recording">
     <header>
@@ -34,7 +35,7 @@ pub view Tape() {
         <Pitch trip={player.trip} heard={@heard}/>
       </svg>
       for at, time in player.trip.shift_times() key at {
-        <span class="mark shift" style.left="{percent(time)}%">"{at + 2}"</span>
+        <span class="mark shift" style.left="{percent(time)}%">"{@gears[at + 1] + 1}"</span>
       }
       <span class="mark passing" style.left="{percent(passing_time)}%">"passes you"</span>
       <Playhead/>
@@ -53,9 +54,12 @@ fn percent(time: F64) -> F64 { (100.0 * time / end_time).round_to(1) }
 
 fn summary(trip: Trip, heard: [Heard]) -> Text {
   car = trip.car(passing_time)
+
+  // A change down can begin at that very instant, but the car has come by in the gear before it.
+  gear = max(car.gear, trip.car(0.0).gear)
   shifts = heard.map(moment => moment.semitones())
   (sharp, flat) = (shifts.max() else 0.0, (shifts.min() else 0.0).abs())
-  "It passes at {words.kilometers_per_hour(car.speed)} in gear {car.gear + 1}, "
+  "It passes at {words.kilometers_per_hour(car.speed)} in gear {gear + 1}, "
     + "up to {sharp.to_fixed(1)} semitones sharp as it comes and {flat.to_fixed(1)} flat as it goes."
 }
 

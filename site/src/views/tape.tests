@@ -144,3 +144,27 @@ test "a recording's name has the run and the speed that was used, except for Fla
     expect is_same
   }
 }
+
+test "a braking car changes down, and the tape marks each change with the gear entered" {
+  set_time_limit(2m)
+  tab = open_with(thunder())
+  tab.click("Braking")
+  expect tab.texts(css(".shift")) == ["2", "1"]
+  expect tab.attribute(css(".shift", text: "2"), "style") == "left: 72.8%;"
+  for (tenths, shown) in [
+    ("80", "6,000 rpm, 3 of 5, 120 km/h"),
+    ("90", "4,750 rpm, 3 of 5, 95 km/h"),
+    ("100", "4,667 rpm, 2 of 5, 70 km/h"),
+    ("128", "885 rpm, 1 of 5, 0 km/h"),
+  ] {
+    tab.type("Time", tenths)
+    expect tab.texts(css(".dashboard dd")).join(", ") == shown
+  }
+
+  tab.type("Gear", "5")
+  expect tab.texts(css(".shift")) == ["4", "3", "2", "1"]
+  expect tab.has_text(css(".summary"), "It passes at 120 km/h in gear 5,")
+  tab.click("Save recording")
+  wait(1s)
+  expect tab.downloads().map(file => file.name) == ["rolling-thunder-braking-120.wav"]
+}
