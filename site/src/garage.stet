@@ -6,6 +6,8 @@ import widgets/toasts
 import ./classics { Classic, is_dreamed_up }
 import ./engine { Engine }
 import ./link
+import ./plan { Plan }
+import ./player
 import ./row { Row }
 import ./words
 import ./workshop
@@ -90,10 +92,10 @@ fn is_ready_made(engine: Engine) -> Bool {
 pub action copy_link() {
   skip if running
 
-  address =
-    "{window.location.origin}{window.location.pathname}?engine={link.encode(workshop.engine)}"
+  query = link.query(workshop.engine, player.plan)
+  address = "{window.location.origin}{window.location.pathname}?{query}"
   if await Clipboard.write(address) {
-    toasts.show("A link to this engine has been copied.", kind: :success)
+    toasts.show("A link to this engine and its run has been copied.", kind: :success)
   } else {
     toasts.show("This browser wouldn't copy the link.", kind: :error)
   }
@@ -101,7 +103,7 @@ pub action copy_link() {
 
 // Undo can't be trusted with the engine that a link replaces, since its steps end with the tab, or
 // with the next link.
-fn bring_in(arriving: Engine) {
+fn bring_in(arriving: Engine, planned: Plan) {
   current = workshop.engine
   if current != arriving and workshop.classic is none and not @parked.has(current) {
     title = words.title(current.name)
@@ -117,14 +119,15 @@ fn bring_in(arriving: Engine) {
   }
 
   workshop.load(arriving)
+  player.change_plan(it => it = planned)
 }
 
 task open_link {
-  text = router.query("engine") else return
-  if link.decode(text) is some(engine) {
-    bring_in(engine)
-  } else {
-    toasts.show("That link's engine couldn't be read.", kind: :error)
+  if router.query("engine") is none and router.query("run") is none { return }
+  match (link.decode(router.query("engine") else ""), link.read_plan(name => router.query(name))) {
+    (some(engine), some(planned)) => bring_in(engine, planned)
+    (none, _) => toasts.show("That link's engine couldn't be read.", kind: :error)
+    (_, none) => toasts.show("That link's settings couldn't be read.", kind: :error)
   }
 
   // Otherwise a reload would bring the link's engine back, in place of any work on it.
