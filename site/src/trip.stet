@@ -78,4 +78,10 @@ pub fn Trip.heard(self, time: F64) -> Heard {
   Heard { car, delay: time - sent, pitch_ratio: speed_of_sound / (speed_of_sound - closing_speed) }
 }
 
-pub fn Heard.semitones(self) -> F64 { 12.0 * @pitch_ratio.log2() }
+pub fn semitones(pitch_ratio: F64) -> F64 { 12.0 * pitch_ratio.log2() }
+
+// The travel delay's share of the pitch.
+pub fn Heard.semitones(self) -> F64 { semitones(@pitch_ratio) }
+
+// The whole pitch, as the engine speed that it sounds like.
+pub fn Heard.pitch(self) -> F64 { F64(@car.rpm) * @pitch_ratio }

@@ -3,7 +3,7 @@ import icons { Icon }
 import ../player
 import ../plot
 import ../recording { Recording, outline }
-import ../trip { Heard, Trip, end_time, passing_time }
+import ../trip { Heard, Trip, end_time, passing_time, semitones }
 import ../wav
 import ../words
 import ../workshop
@@ -60,7 +60,20 @@ fn summary(trip: Trip, heard: [Heard]) -> Text {
   shifts = heard.map(moment => moment.semitones())
   (sharp, flat) = (shifts.max() else 0.0, (shifts.min() else 0.0).abs())
   "It passes at {words.kilometers_per_hour(car.speed)} in gear {gear + 1}, "
-    + "up to {sharp.to_fixed(1)} semitones sharp as it comes and {flat.to_fixed(1)} flat as it goes."
+    + "up to {sharp.to_fixed(1)} semitones sharp as it comes and {flat.to_fixed(1)} flat as it goes. "
+    + "From 7 s to 9 s, revs included, the pitch {fall_or_rise(trip)} semitones."
+}
+
+fn fall_or_rise(trip: Trip) -> Text {
+  change = semitones(trip.heard(9.0).pitch() / trip.heard(7.0).pitch())
+  size = change.abs().to_fixed(1)
+  if size == "0.0" {
+    "changes by 0.0"
+  } else if change < 0.0 {
+    "falls {size}"
+  } else {
+    "rises {size}"
+  }
 }
 
 // The left ear is above the middle, and the right ear below.

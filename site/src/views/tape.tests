@@ -1,6 +1,8 @@
 import test_tabs { BrowserTab, css, wait }
 import ../classics { Classic }
-import ../examples { cruiser, firing_at, thunder }
+import ../engine { Engine }
+import ../examples { cruiser, firing_at, long_legged, thunder }
+import ../gearbox { Gearbox }
 import ../plan { Plan }
 import ../recording { record }
 import ../speaker { AudioClock }
@@ -18,7 +20,8 @@ fn height_at(tab: BrowserTab, line: Str, second: Int) -> F64? {
 test "the tape says and shows how far the pitch falls" {
   tab = open_with(cruiser())
   expect tab.texts(css(".summary")) == [
-    "It passes at 90 km/h in gear 1, up to 1.3 semitones sharp as it comes and 1.2 flat as it goes.",
+    "It passes at 90 km/h in gear 1, up to 1.3 semitones sharp as it comes and 1.2 flat as it goes. "
+      + "From 7 s to 9 s, revs included, the pitch falls 2.3 semitones.",
   ]
 
   // The highest pitch is drawn at 80. The driver's is 318/343 of it, and the last is 318/368.
@@ -26,6 +29,22 @@ test "the tape says and shows how far the pitch falls" {
   expect height_at(tab, ".in-car", 5)?.round() == 74.0
   expect height_at(tab, ".in-car", 12)?.round() == 74.0
   expect height_at(tab, ".at-ear", 12)?.round() == 69.0
+}
+
+fn said_of_pitch(engine: Engine, plan: Plan) -> Text { fall_or_rise(Trip(engine, plan)) }
+
+test said_of_pitch {
+  thunder(), Plan {}                                       => "falls 0.7"
+  thunder(), Plan { setback: 60 }                          => "rises 1.1"
+  thunder(), Plan { run: :steady }                         => "falls 3.2"
+  thunder(), Plan { run: :steady, setback: 60 }            => "falls 1.6"
+  long_legged(), Plan { run: :steady, speed: 300 }         => "falls 8.5"
+  thunder(), Plan { run: :steady, speed: 20, setback: 60 } => "falls 0.1"
+}
+
+test "a change that's too small to show is neither a fall nor a rise" {
+  crawler = Engine { ..cruiser(), gearbox: Gearbox([240], 3000) }
+  expect said_of_pitch(crawler, Plan { run: :steady, setback: 60 }) == "changes by 0.0"
 }
 
 test "a gear change is marked where the dashboard shows it" {
