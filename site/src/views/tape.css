@@ -1,8 +1,14 @@
+.scaled { display: grid; grid-template-columns: 2.6rem minmax(0, 1fr) }
+.scale { position: relative; color: var(--muted-foreground); font-size: 0.7rem; font-variant-numeric: tabular-nums; line-height: 1 }
+.scale span { position: absolute; right: 0.35rem; translate: 0 -50% }
+.scale small { position: absolute; top: 50%; left: -0.3rem; font-size: inherit; writing-mode: vertical-rl; translate: 0 -50%; rotate: 180deg }
+
 .tape { position: relative; overflow: hidden; border-radius: 0.5rem; background: var(--background) }
 .tape:has(:focus-visible) { outline: 2px solid var(--gold) }
-svg { height: 7rem }
+svg { height: 9rem }
 
 .loudness { fill: #54305a }
+.rule { stroke: #fff2; vector-effect: non-scaling-stroke }
 .pitch { fill: none; vector-effect: non-scaling-stroke; stroke-linejoin: round }
 .in-car { stroke: var(--muted-foreground); stroke-dasharray: 3 3 }
 .at-ear { stroke: var(--gold); stroke-width: 2 }

@@ -13,8 +13,15 @@ const width = 100.0 * end_time
 const height = 100.0
 const points = 326
 
+// The pitch lines leave this much room above and below, for the marks' words.
+const margin = 16.0
+
+// In semitones.
+const scale_steps = [0.1, 0.2, 0.5, 1.0, 2.0, 3.0, 6.0, 12.0]
+
 pub view Tape() {
   live heard = List.filled_by(points, at => player.trip.heard(time_of(at)))
+  live pitches = Pitches(player.trip, @heard)
   live gears = player.trip.gears_used()
 
   <section class="panel" aria-label="The recording">
@@ -23,27 +30,32 @@ pub view Tape() {
       <p class="summary">{summary(player.trip, @heard)}</p>
       <button on.click={save()}><Icon name={icons.download}/>"Save recording"</button>
     </header>
-    <div class="tape">
-      <svg
-        class="drawing"
-        viewBox="0 0 {width} {height}"
-        preserveAspectRatio="none"
-        role="img"
-        aria-label="The recording's loudness and pitch"
-      >
-        if player.recording is some(recording) { <Loudness recording={recording}/> }
-        <Pitch trip={player.trip} heard={@heard}/>
-      </svg>
-      for at, time in player.trip.shift_times() key at {
-        <span class="mark shift" style.left="{percent(time)}%">"{@gears[at + 1] + 1}"</span>
-      }
-      <span class="mark passing" style.left="{percent(passing_time)}%">"passes you"</span>
-      <Playhead/>
+    <div class="scaled">
+      <Scale pitches={@pitches}/>
+      <div class="tape">
+        <svg
+          class="drawing"
+          viewBox="0 0 {width} {height}"
+          preserveAspectRatio="none"
+          role="img"
+          aria-label="The recording's loudness and pitch"
+        >
+          if player.recording is some(recording) { <Loudness recording={recording}/> }
+          <Pitch pitches={@pitches}/>
+        </svg>
+        for at, time in player.trip.shift_times() key at {
+          <span class="mark shift" style.left="{percent(time)}%">"{@gears[at + 1] + 1}"</span>
+        }
+        <span class="mark passing" style.left="{percent(passing_time)}%">"passes you"</span>
+        <Playhead/>
+      </div>
     </div>
     <p class="key">
       <span class="as-heard">"━ the pitch you hear"</span>
-      <span>"┅ the pitch the driver hears"</span>
-      <span>"Numbers are gear changes. Drag along the tape to move through it."</span>
+      <span>"┅ the pitch the driver hears, which is 0 as it passes"</span>
+      <span>
+        "Numbers on the tape are the gears entered. Drag along the tape to move through it."
+      </span>
     </p>
   </section>
 }
@@ -87,14 +99,47 @@ fn ear_shape(shares: [F64], direction: F64) -> Text {
   plot.line(shares.map(share => middle + direction * share * middle), 0.0, width) + "V{middle}H0Z"
 }
 
-// Pitch is drawn as the engine speed that it sounds like.
-view Pitch(trip: Trip, heard: List<Heard>) {
-  live in_car = List.filled_by(points, at => F64(trip.car(time_of(at)).rpm))
-  live at_ear = heard.map(moment => F64(moment.car.rpm) * moment.pitch_ratio)
-  live scale = 0.8 * height / max(plot.peak(@in_car), plot.peak(@at_ear))
+// The two pitch lines, in semitones from the pitch that the driver hears as the car passes.
+// Together they go from `low` to `high`.
+data Pitches { in_car: List<F64>, at_ear: List<F64>, low: F64, high: F64 }
 
-  <path class="pitch in-car" d={plot.line(@in_car.map(rpm => height - rpm * @scale), 0.0, width)}/>
-  <path class="pitch at-ear" d={plot.line(@at_ear.map(rpm => height - rpm * @scale), 0.0, width)}/>
+fn Pitches.new(trip: Trip, heard: [Heard]) -> Pitches {
+  passing = F64(trip.car(passing_time).rpm)
+  in_car = List.filled_by(points, at => semitones(F64(trip.car(time_of(at)).rpm) / passing))
+  at_ear = heard.map(moment => semitones(moment.pitch() / passing))
+
+  // Even the slowest run has room for the scale's smallest step.
+  all = in_car + at_ear + [-scale_steps[0], scale_steps[0]]
+  Pitches { in_car, at_ear, low: all.min() else 0.0, high: all.max() else 0.0 }
+}
+
+fn Pitches.y(self, pitch: F64) -> F64 {
+  (margin + (height - 2.0 * margin) * (@high - pitch) / (@high - @low)).round_to(1)
+}
+
+fn Pitches.path(self, line: [F64]) -> Text { plot.line(line.map(pitch => @y(pitch)), 0.0, width) }
+
+// The round numbers of semitones that the scale shows.
+fn Pitches.ticks(self) -> List<F64> {
+  step = scale_steps.first_where(size => @high - @low <= 5.0 * size) else 12.0
+  (first, last) = ((@low / step).ceil().to_int_clamped(), (@high / step).floor().to_int_clamped())
+  List.filled_by(last - first + 1, at => F64(last - at) * step)
+}
+
+view Pitch(pitches: Pitches) {
+  for at, tick in pitches.ticks() key at { <path class="rule" d="M0 {pitches.y(tick)}H{width}"/> }
+  <path class="pitch in-car" d={pitches.path(pitches.in_car)}/>
+  <path class="pitch at-ear" d={pitches.path(pitches.at_ear)}/>
+}
+
+// This is outside the drawing, which would stretch its numbers.
+view Scale(pitches: Pitches) {
+  <div class="scale" aria-hidden="true">
+    <small>"semitones"</small>
+    for at, tick in pitches.ticks() key at {
+      <span style.top="{pitches.y(tick)}%">{words.signed(tick).trim_suffix(".0")}</span>
+    }
+  </div>
 }
 
 // An unseen slider lies over the tape, so the pointer, a finger and the arrow keys all work.

@@ -24,11 +24,37 @@ test "the tape says and shows how far the pitch falls" {
       + "From 7 s to 9 s, revs included, the pitch falls 2.3 semitones.",
   ]
 
-  // The highest pitch is drawn at 80. The driver's is 318/343 of it, and the last is 318/368.
-  expect height_at(tab, ".at-ear", 5)?.round() == 80.0
-  expect height_at(tab, ".in-car", 5)?.round() == 74.0
-  expect height_at(tab, ".in-car", 12)?.round() == 74.0
-  expect height_at(tab, ".at-ear", 12)?.round() == 69.0
+  // The lines go from 16 to 84. The idle of 650 rpm is 26.5 semitones below the driver's 3,000, and
+  // the highest pitch is 1.3 above it, so a semitone is 2.45 high.
+  expect height_at(tab, ".at-ear", 5)?.round() == 84.0
+  expect height_at(tab, ".in-car", 5)?.round() == 81.0
+  expect height_at(tab, ".in-car", 12)?.round() == 81.0
+  expect height_at(tab, ".at-ear", 12)?.round() == 78.0
+  expect tab.texts(css(".scale span")) == ["0", "−6", "−12", "−18", "−24"]
+}
+
+test "in Steady the fall spans over a third of the tape, and can be read from the scale" {
+  tab = open_with(thunder())
+  tab.click("Steady")
+  expect tab.has_text(css(".summary"), "the pitch falls 3.2 semitones.")
+  expect tab.texts(css(".scale span")) == ["+1", "0", "−1"]
+
+  // The lines go from 1.77 semitones sharp to 1.60 flat, so a semitone is 20.2 high.
+  expect tab.attribute(css(".scale span", text: "+1"), "style") == "top: 31.5%;"
+  expect tab.attribute(css(".scale span", text: "0"), "style") == "top: 51.7%;"
+  expect height_at(tab, ".in-car", 7)?.round_to(1) == 48.3
+  fall = (height_at(tab, ".at-ear", 7) else 0.0) - (height_at(tab, ".at-ear", 9) else 100.0)
+  expect fall.round() == 65.0
+}
+
+test "any run's scale has from two to six numbers, and its lines stay on the tape" (
+  engine: Engine,
+  plan: Plan,
+) {
+  trip = Trip(engine, plan)
+  pitches = Pitches(trip, List.filled_by(points, at => trip.heard(time_of(at))))
+  expect 2 <= pitches.ticks().size <= 6 and pitches.ticks().has(0.0)
+  for pitch in pitches.in_car + pitches.at_ear { expect 16.0 <= pitches.y(pitch) <= 84.0 }
 }
 
 fn said_of_pitch(engine: Engine, plan: Plan) -> Text { fall_or_rise(Trip(engine, plan)) }
