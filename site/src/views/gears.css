@@ -7,5 +7,7 @@ text { fill: var(--muted-foreground); font-size: 12px }
 .area { fill: #54305a; stroke: var(--card); stroke-width: 2 }
 .climb { stroke: var(--gold); stroke-width: 3; stroke-linecap: round }
 .gear text { fill: var(--gold); font-weight: 700 }
-.unused { opacity: 0.35 }
+.leader { stroke: var(--gold) }
+.unused path { opacity: 0.35 }
+.unused text { fill: var(--muted-foreground); font-weight: 400 }
 .unreached { color: var(--gold) }

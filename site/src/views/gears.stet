@@ -3,12 +3,16 @@ import ../gearbox {
   Gearbox, highest_ratio, highest_rpm, lowest_ratio, lowest_shift_rpm, most_gears,
 }
 import ../player
+import ../plot
 import ../words
 import ../workshop
 import ./fields { Counter, Slider }
 
 const chart_width = 320.0
 const chart_height = 230.0
+
+// The least distance between two gears' numbers.
+const label_room = 14
 
 pub view Gears() {
   live gearbox = workshop.engine.gearbox
@@ -63,6 +67,11 @@ pub view Gears() {
 
 view Chart(gearbox: Gearbox, gears_used: List<Size>) {
   live fastest = gearbox.top_speed(gearbox.top_gear())
+  live peaks = List.filled_by(gearbox.ratios.size, gear => {
+    (chart_width * gearbox.top_speed(gear) / @fastest).round().to_int_clamped()
+  })
+
+  live labels = plot.spread(@peaks, label_room, chart_width.to_int_clamped())
 
   <svg
     class="drawing chart"
@@ -72,7 +81,7 @@ view Chart(gearbox: Gearbox, gears_used: List<Size>) {
   >
     <path class="axis" d="M0 -20V{chart_height}H{chart_width}"/>
     <path class="limit" d="M0 0H{chart_width}"/>
-    <text y="-30">"engine speed, to {gearbox.shift_rpm.with_commas()} rpm"</text>
+    <text y="-32">"engine speed, to {gearbox.shift_rpm.with_commas()} rpm"</text>
     <text x={chart_width} y={chart_height + 18.0} text-anchor="end">
       "road speed, to {words.kilometers_per_hour(@fastest)}"
     </text>
@@ -80,13 +89,13 @@ view Chart(gearbox: Gearbox, gears_used: List<Size>) {
       // Each gear takes over at the speed where the one before it ran out.
       from = if gear == 0 { 0.0 } else { gearbox.top_speed(gear - 1) }
       to = gearbox.top_speed(gear)
-      (left, right) =
-        ((chart_width * from / @fastest).round(), (chart_width * to / @fastest).round())
+      (left, right) = (if gear == 0 { 0 } else { @peaks[gear - 1] }, @peaks[gear])
       climb = "M{left} {(chart_height * (1.0 - from / to)).round()}L{right} 0"
       <g class="gear" class.unused={not gears_used.has(gear)}>
         <path class="area" d="{climb}V{chart_height}H{left}Z"/>
         <path class="climb" d={climb}/>
-        <text x={right} y="-8" text-anchor="middle">"{gear + 1}"</text>
+        <path class="leader" d="M{right} -2L{@labels[gear]} -10"/>
+        <text x={@labels[gear]} y="-13" text-anchor="middle">"{gear + 1}"</text>
       </g>
     }
   </svg>

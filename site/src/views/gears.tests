@@ -1,4 +1,5 @@
 import test_tabs { BrowserTab, css }
+import ../engine { Engine }
 import ../examples { firing_at }
 import ../visits { open_with }
 
@@ -46,4 +47,30 @@ test "in Steady the chart picks out the one gear that's used" {
   tab.click("Steady")
   tab.type("Speed slider", "100")
   expect tab.texts(css(".unused")) == ["1", "2", "4"] and tab.count(css(".unreached")) == 0
+}
+
+test "no label in the chart overlaps another, however close the gears are" {
+  set_time_limit(2m)
+  gearbox = each(
+    Gearbox([100, 99, 98, 97, 40], 6000),
+    Gearbox([240, 239, 238, 237, 236, 235, 234], 6000),
+    Gearbox([240, 239, 238, 237, 236, 235, 20], 18_000),
+  )
+  tab = open_with(Engine { ..firing_at([0]), gearbox })
+  tab.click("Gears")
+  numbers = List.filled_by(gearbox.ratios.size, gear => "{gear + 1}")
+  expect tab.texts(css(".gear text")) == numbers
+  for width in [1280, 340] {
+    tab.resize(width, 800)
+    chart = tab.bounding_box(css(".chart"))
+    title = tab.bounding_box(css(".chart > text:first-of-type"))
+    var taken_to = chart.x
+    for number in numbers {
+      label = tab.bounding_box(css(".gear text", text: number))
+      expect label.x > taken_to + 2.0 and label.y >= title.y + title.height
+      taken_to = label.x + label.width
+    }
+
+    expect taken_to <= chart.x + chart.width
+  }
 }
