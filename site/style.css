@@ -9,6 +9,11 @@
   background: #15131f;
 }
 
+/* Here the controls that stay in sight take two rows. */
+@media (max-width: 58rem) {
+  :root { scroll-padding-top: 7.5rem }
+}
+
 body {
   background: var(--background);
   color: var(--foreground);

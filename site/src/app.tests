@@ -32,7 +32,7 @@ test "the largest engine fits a phone and a tablet" {
   set_time_limit(2m)
   tab = open_tab("/")
   tab.resize(each(340, 820), 800)
-  for button in ["V12", "Keep it", "Pipes", "Gears", "Run it live"] {
+  for button in ["V12", "Keep it", "Pipes", "Gears", "Braking", "Run it live"] {
     tab.click(button)
     expect not tab.overflows_horizontally(css("html, .panel, .stage"))
   }

@@ -18,7 +18,7 @@
 .runs { height: 2.75rem }
 .runs button { height: 100% }
 
-.story { flex: 1; margin: 0 0 0 0.5rem; color: var(--muted-foreground) }
+.story { flex: 1 1 18rem; margin: 0 0 0 0.5rem; color: var(--muted-foreground) }
 .story b { color: var(--foreground) }
 
 .waiting { flex: 1 1 100%; margin: 0 }
@@ -33,7 +33,7 @@
   gap: 0.75rem;
 }
 
-@media (max-width: 30rem) {
+@media (max-width: 40rem) {
   .controls > button { flex: 1 1 40%; min-width: 0 }
   .runs { flex: 1 1 100%; order: 1; height: 2.25rem }
   .runs button { flex: 1 }

@@ -102,6 +102,16 @@ test "just the top speed needs no explanation, and a little more than it gets a 
   expect explanation(Gearbox([41], 8500), Plan { speed: 249 }).contains("than 248.7 km/h")
 }
 
+test "an explanation that comes doesn't move what's below it" {
+  set_time_limit(2m)
+  tab = open_steady()
+  tab.resize(each(340, 600, 820, 1100, 1280), 800)
+  room = tab.bounding_box(css(".cruising")).height
+  ask_for(tab, 300, "1")
+  expect explained(tab).contains("no more") and explained(tab).contains("Gear 1")
+  expect tab.bounding_box(css(".cruising")).height == room
+}
+
 fn settings(tab: BrowserTab) -> List<Text> {
   tab.texts(css(".runs [aria-pressed=true]"))
     + ["Speed", "Gear", "From the road"].map(label => tab.value(label))

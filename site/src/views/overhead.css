@@ -12,7 +12,7 @@
 .car { fill: white }
 .you { fill: var(--gold) }
 text { fill: var(--gold); font-size: 12px; text-anchor: middle }
-.caption { fill: var(--muted-foreground); font-size: 14px }
+.caption { fill: var(--muted-foreground); font-size: 14px; stroke: var(--card); stroke-width: 4; paint-order: stroke }
 
 @media (prefers-reduced-motion: reduce) {
   .ring { display: none }
