@@ -23,9 +23,13 @@ pub data Car {
   shift_steps_left: Size = 0,
 }
 
-pub fn idle_rpm(shift_rpm: ShiftRpm) -> Rpm { max(shift_rpm / 7, 650) }
+pub fn idle_rpm(shift_rpm: ShiftRpm) -> Rpm {
+  claim 650 <= result < shift_rpm
 
-// The car at every step of its run, from the first instant to the last.
+  max(shift_rpm / 7, 650)
+}
+
+// The car at every step of a run flat out, from the first instant to the last.
 pub fn drive(engine: Engine) -> List<Car> {
   spec gearbox = engine.gearbox
   claim result.size == run_seconds * steps_per_second + 1 and result[0].gear == 0
@@ -50,13 +54,21 @@ pub fn drive(engine: Engine) -> List<Car> {
     result[at].shift_steps_left == steps_left
   }
 
-  // The engine is never over-revved, or put in a gear that it hasn't got.
+  // The engine never stalls or is over-revved, or put in a gear that it hasn't got.
   claim every car in result {
-    car.rpm <= gearbox.shift_rpm and car.gear < gearbox.ratios.size
+    idle_rpm(gearbox.shift_rpm) <= car.rpm <= gearbox.shift_rpm and car.gear < gearbox.ratios.size
+  }
+
+  claim every at in 1..result.size {
+    0.0 <= result[at].speed <= 301.0 and result[at].position >= result[at - 1].position
   }
 
   var cars: List<Car> = [Car { rpm: idle_rpm(engine.gearbox.shift_rpm) }]
   for step in 0..run_seconds * steps_per_second {
+    invariant cars.size == step + 1
+      and 0.0 <= cars[step].speed <= 301.0
+      and cars[step].position >= 0.0
+
     var car = cars[step]
     car.work_the_lever(engine.gearbox)
     if step < launch_step { car.wait_on_the_line(engine.gearbox, step) } else { car.race(engine) }
@@ -83,19 +95,37 @@ fn Car.wait_on_the_line(edit self, gearbox: Gearbox, step: Int) {
 }
 
 fn Car.race(edit self, engine: Engine) {
+  proved require 0.0 <= @speed <= 301.0 and @position >= 0.0
+  claim 0.0 <= @speed <= 301.0 and @position >= old @position
+
   gearbox = engine.gearbox
   top_speed = gearbox.top_speed(@gear)
 
   // With no gear left, the driver eases off. A rev limiter would skip firings.
   @throttle = if @shift_steps_left > 0 { 0.0 } else if @speed >= top_speed { 0.7 } else { 1.0 }
   push = min(power(engine) / top_speed, grip) * @throttle
-  @speed = min(@speed + (push - drag * @speed * @speed) * step_seconds, top_speed)
+  prove 1.0 <= top_speed <= 301.0
+  @speed = min(pushed(@speed, push), top_speed)
   @position += @speed * step_seconds
 
   // The clutch slips until the wheels have caught up with the engine.
   slipping_rpm = F64(gearbox.shift_rpm) * 0.4
   target = max(gearbox.rpm_at(@gear, @speed), slipping_rpm)
   @rev_toward(target, if target < F64(@rpm) { 0.2 } else { 1.0 }, gearbox)
+}
+
+// The speed one step later.
+fn pushed(speed: F64, push: F64) -> F64 {
+  proved require 0.0 <= speed <= 301.0 and 0.0 <= push <= 10.0
+
+  // The air slows a car, but never turns it round.
+  claim result >= 0.0
+
+  slowing = drag * speed * speed
+  prove 0.0 <= slowing <= speed
+  prove push - slowing >= -speed
+  prove (push - slowing) * step_seconds >= -speed
+  speed + (push - slowing) * step_seconds
 }
 
 // Watts for each kilogram of car. More cylinders and more revs both make it quicker.
@@ -119,6 +149,10 @@ pub fn car_at(cars: [Car], seconds: F64) -> Car {
       result.gear == cars[at - 1].gear and min(from, to) <= result.rpm <= max(from, to)
     }
   }
+
+  // At any time at all, its engine speed is no lower and no higher than at some step.
+  claim any car in cars { car.rpm <= result.rpm }
+  claim any car in cars { car.rpm >= result.rpm }
 
   place = seconds * F64(steps_per_second)
   step = place.to_int_clamped(0, cars.size - 2)

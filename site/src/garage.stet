@@ -73,6 +73,9 @@ pub fn choose(next: Engine) {
       or any in_storage(_) returned row { row.has(current) }
   }
 
+  // The run and its settings aren't part of the engine.
+  claim player.change_plan never called
+
   current = workshop.engine
   if current != next and not is_ready_made(current) and not in_storage(garage_key).has(current) {
     change_not_kept(it => it.put_first(current, next))

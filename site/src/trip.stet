@@ -1,6 +1,6 @@
 // One trip past the listener, and the time that its sound takes to cross the air.
 import ./cruise { Cruise, brake, hold }
-import ./driver { Car, car_at, drive, run_seconds, shift_times }
+import ./driver { Car, car_at, drive, idle_rpm, run_seconds, shift_times }
 import ./engine { Engine }
 import ./plan { Plan }
 
@@ -18,6 +18,24 @@ pub data Trip { cars: List<Car>, listener: Spot }
 
 // The car at every step of the run that's been chosen.
 pub fn cars_of(engine: Engine, plan: Plan) -> List<Car> {
+  spec shift_rpm = engine.gearbox.shift_rpm
+  claim result.size == 1301
+  claim if plan.run == :flat_out { identical(result, drive(engine)) }
+
+  // Whatever is chosen, the engine stays between idle and its shift speed, in a gear that it has.
+  claim every car in result {
+    idle_rpm(shift_rpm) <= car.rpm <= shift_rpm and car.gear < engine.gearbox.ratios.size
+  }
+
+  // The car never goes backward.
+  claim every at in 1..result.size {
+    result[at].speed >= 0.0 and result[at].position >= result[at - 1].position
+  }
+
+  // Only the driver who goes flat out ever shifts up.
+  claim plan.run == :flat_out
+    or every at in 1..result.size { result[at].gear <= result[at - 1].gear }
+
   gearbox = engine.gearbox
   match plan.run {
     :flat_out => drive(engine)
@@ -32,6 +50,14 @@ pub fn Trip.new(engine: Engine, plan: Plan) -> Trip {
   cars = cars_of(engine, plan)
   listener = Spot { along: car_at(cars, passing_time).position, aside: F64(plan.setback) }
   Trip { cars, listener }
+}
+
+// The engine's rules hold at every instant: between two steps, and before the recording too.
+pub proof fn revs_keep_their_limits(engine: Engine, plan: Plan, time: F64) {
+  claim if cars_of(engine, plan) returns cars and car_at(cars, time) returns car {
+    idle_rpm(engine.gearbox.shift_rpm) <= car.rpm <= engine.gearbox.shift_rpm
+      and (plan.run != :steady or car.rpm == cars[0].rpm)
+  }
 }
 
 // For how many seconds the car has been making its sound when the recording begins. At 350 km/h,
