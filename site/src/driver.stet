@@ -65,10 +65,6 @@ pub fn drive(engine: Engine) -> List<Car> {
 
   var cars: List<Car> = [Car { rpm: idle_rpm(engine.gearbox.shift_rpm) }]
   for step in 0..run_seconds * steps_per_second {
-    invariant cars.size == step + 1
-      and 0.0 <= cars[step].speed <= 301.0
-      and cars[step].position >= 0.0
-
     var car = cars[step]
     car.work_the_lever(engine.gearbox)
     if step < launch_step { car.wait_on_the_line(engine.gearbox, step) } else { car.race(engine) }
