@@ -81,6 +81,19 @@ async function watchAndListen() {
   await listenFor(0.5);
   await expectInTime("After running live", 0, drive);
 
+  await press("Steady");
+  recording = await saveRecording();
+  await press("Run it live");
+  await listenFor(0.5);
+  await expectInTime("In Steady, after running live", 0, drive);
+
+  await expectInTime("After a change of run", 4, async () => {
+    slide("Time", 40);
+    await press("Braking");
+    recording = await saveRecording();
+  });
+  await expectInTime("Under braking", 9, () => slide("Time", 90));
+
   delays.secondsToEar = 0.3;
   await expectInTime("On headphones that lag", 4, () => slide("Time", 40));
   return report.join("\n");
