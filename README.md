@@ -1,6 +1,6 @@
 # An Engine Going By
 
-Invent an engine, shut your eyes, and hear it race past. The page has no recorded sound. Each firing is a pulse that echoes through your pipes, and the pitch falls only because sound takes time to reach you.
+Invent an engine, shut your eyes, and hear it race past. The page has no recorded sound. Each firing is a pulse that echoes through your pipes, and the pitch falls because sound takes time to reach you. Choose **Steady** to hear that fall alone.
 
     stet run --watch    # serves it at http://127.0.0.1:8080, with Node 22.15 or later
     stet release        # writes the site to site/dist
@@ -42,8 +42,23 @@ The listener always stands where the car will be after eight seconds, and also h
 - Only tested: that each pulse is strong enough to hear, and comes out of the pipes just once. Tests count the pulses that come out of every header, from 650 to 18,000 rpm, and out of a pipe whose length is being changed.
 
 **The driver shifts up only at the chosen engine speed, and while a higher gear remains.**
-- Proved, of every step of every run (driver.stet). It's also proved that the driver does shift then, except in the 0.12 s that the last shift takes, and never over-revs the engine or skips a gear. A higher gear always has a smaller ratio (gearbox.stet).
+- Proved, of every step of every run, since only Flat out ever shifts up (driver.stet, trip.stet). It's also proved that the driver does shift then in Flat out, except in the 0.12 s that the last shift takes, and never over-revs the engine or skips a gear. A higher gear always has a smaller ratio (gearbox.stet).
 - Only tested: that the car gathers enough speed to need a shift, and that its wheels then match its engine.
+
+**Whatever you choose, the engine stays between idle and its shift speed, and the car never goes backward.**
+- Proved, of all three runs (trip.stet): the engine speed at every instant, even before the recording begins, and the car's speed and position at every step of 0.01 s.
+- Only tested: what the idle speed is, and the car's position between steps and before the recording.
+
+**In Steady the engine's speed never changes, so the pitch falls only by the travel delay.**
+- Proved: the engine speed is the same at every instant (trip.stet), and the road speed, gear and throttle at every step. The gear and the speed that are used are those given under "Using it", and the engine speed is the wheels' to the nearest rpm, or idle (cruise.stet).
+- Only tested: that the page's settings reach those rules, what it says of them, the recorded pitch, and that the sound is there from the fade-in on.
+
+**Braking changes down just when it should.**
+- Proved (cruise.stet): it's Steady until 8 s, and then loses 25 km/h each second. It changes down by one gear at the first step at which that's due, and at no other. The throttle is open only in the 0.12 s of a change, and a car that has stopped idles, and changes no more.
+- Only tested: how the revs rise in a blip, and how far the car goes. Tests compare any gearbox's run with a plain model.
+
+**Every Flat out recording is as it was before there were other runs.**
+- Only tested: each classic's WAV is compared with a fingerprint that was taken then (recording.tests).
 
 **No pipe setting can take the sound beyond a fixed level,** which is half of full scale.
 - Proved: no sample is louder in a recording (level.stet), in the samples that are handed to the browser to play it (app.stet), or in the live engine (bench.stet). The WAV holds just the recording's samples (wav.stet), and a pipe's echoes stay in range without being clipped (pipe.stet). The compiler lets only speaker.stet use Web Audio. It wouldn't stop an `<audio>` tag, and the page has none.
@@ -64,7 +79,7 @@ The listener always stands where the car will be after eight seconds, and also h
 
 **When you choose another engine, the one that you worked on is in the garage or Not kept, or you're told that it isn't.**
 - Proved: a choice replaces it only after it's been read back from the browser's storage, or a notice has been shown, unless it counts as an unchanged classic or surprise (garage.stet). The compiler lets only a choice, a link and the workshop's edits load an engine (app.stet). Undo and Redo are outside this rule.
-- Only tested: telling which engines are unchanged, what the notice says, which five the row holds, and what a link does.
+- Only tested: telling which engines are unchanged, what the notice says, which five the row holds, what a link does, and how the run's settings are stored.
 
 **One unreadable engine never hides or destroys another.**
 - Proved: keeping an engine drops nothing else from the garage, readable or not, and scrapping one drops only that one. Making room in Not kept never drops what can't be read (row.stet).
@@ -75,7 +90,7 @@ The rest isn't proved. Page tests work the controls and read back the figures an
 | Script | What it checks |
 |-|-|
 | test/drive.mjs | A whole drive is the saved WAV, sample for sample, from left to right and within the safe level. |
-| test/timing.mjs | The sound and the picture agree after a slow start, a pause, a move along the tape, a stall and a change of engine. |
+| test/timing.mjs | The sound and the picture agree after a slow start, a pause, a move along the tape, a stall, and a change of engine or of run. |
 | test/speaker.mjs | The live engine has the right note and a safe level, and only one sound plays at a time. |
 | test/waiting.mjs | The notice comes and goes when the real audio is held up, at the start or later, in a drive or live. |
 
@@ -92,7 +107,7 @@ All of these are in site/src.
 |-|-|
 | What an engine is | engine, gearbox, classics, link |
 | Its voice | crank, pipe, filters, voice, level, bench, traces |
-| The trip past the listener | driver, trip, recording, wav |
+| The trip past the listener | plan, driver, cruise, trip, recording, wav |
 | The page's state | workshop, garage, row, player, pacing, speaker |
 | What's drawn | app, views/, plot, words |
 
