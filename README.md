@@ -16,10 +16,15 @@ It's written in Stet, whose pages are experimental. It has been tried only in Ch
   - **Braking** is Steady until 8 s, and then loses 25 km/h each second. The driver changes down once the lower gear would be at 90% of the shift speed or less. A change takes 0.12 s, with a blip, and begins at least half a second after the last. A car that has stopped idles in the gear that it had got to.
 - Auto is the lowest gear that keeps the engine under its shift speed, or else top gear. A lower gear gives way to Auto's, one that the engine lacks to top gear, and too high a speed to top gear's top speed. The page then says what's used and why, and your settings stay. Where the wheels would turn the engine below idle, it idles.
 - The run, its speed and gear, and your distance from the road outlast a reload, and are the same in every tab. They aren't part of the engine, so choosing one, Undo and Redo leave them alone. If any is damaged in storage, all four go back to their defaults.
-- The tape's summary says how far the pitch that you hear, revs included, falls or rises from 7 s to 9 s. Its pitch lines are scaled to the run, in semitones from the pitch that the driver hears at 8 s. Each gear change's number is the gear entered.
+- Change the engine, the run, its settings or your distance during a drive, and the car keeps going. The pictures and readings follow at once. The old sound plays on until the new recording is ready, and then blends into it over half a second, at the same moment of the drive.
+  - Halfway through, each is at 71% of its own strength. If that would take the sound past the safe level, as it can while the car passes, the blend sags just enough to stay within it.
+  - If the two are the same for that half second, there's nothing to blend, and the sound doesn't swell.
+  - A change during a blend starts another, from whatever is being heard, so you end up with your latest choice. If the drive ends first, it just ends.
+  - Starting, carrying on after a pause and moving along the tape play only your latest choice, with no blend, and the car waits for its recording. So does a change while the audio has yet to start. A new name doesn't touch the sound.
+- The tape's summary says how far the pitch that you hear, revs included, falls or rises from 7 s to 9 s. Its pitch lines are scaled to the run, in semitones from the pitch that the driver hears at 8 s. Each gear change's number is the gear entered, and moves aside only as far as it must to clear its neighbors and the tape's end.
 - In the workshop, drag cylinders round the dial, stretch the pipes and set the gears. **Run it live** to hear each change as you make it, with the car standing, whatever the run. That needs https, or your own machine.
 - Cylinders that share an angle fire together and have no order. They're listed by number, and dragging one past another never nudges their angles. The drawing joins them, as in 1+2-3+4, and marks their beat ×2.
-- If the browser's audio stands still for three seconds, in a drive or live, a notice says that the sound is waiting. Making the recording doesn't count. The car waits too, and never drives in silence. The notice goes when the sound runs, or when you stop it.
+- If the browser's audio stands still for three seconds, in a drive or live, a notice says that the sound is waiting. Time that the car spends waiting for a recording doesn't count. The car waits too, and never drives in silence. The notice goes when the sound runs, or when you stop it.
 - **Save recording** gives 13 seconds of stereo WAV. Except for Flat out, its name adds the run and the speed used. **Save drawing** gives the firing rhythm as an SVG.
 - The browser remembers the engine that you're working on. **Keep it** puts it in your garage. Undo takes back a change or a choice, until you reload or make a change in another tab.
 - When you choose another engine, yours goes to the row **Not kept**, unless it's an unchanged classic, an unchanged surprise or in the garage. If the row can't be saved, the choice goes ahead, and a notice says that only Undo has the old engine.
