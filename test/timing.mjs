@@ -6,8 +6,8 @@ async function watchAndListen() {
   const { button, expect, press, saveRecording, slide, until } = await import("/support/controls.mjs");
   const speakers = await import("/support/speakers.mjs");
   const { delays, listenFor, peak, placeIn, played, rate } = speakers;
+  const { isRecorded, shownTime } = await import("/support/drives.mjs");
 
-  const shownTime = () => (13 * parseFloat(document.querySelector(".playhead").style.left)) / 100;
   const report = [];
 
   // How far the picture is ahead of the audio clock. The median leaves out a frame that's held up.
@@ -50,6 +50,13 @@ async function watchAndListen() {
     expect(loudest < 0.0001, "A pause isn't silent.");
   }
 
+  async function blendInto(label) {
+    await press(label);
+    recording = await saveRecording();
+    await until("the new recording is ready", isRecorded);
+    await listenFor(1);
+  }
+
   const drive = () => press("Drive past");
   let recording = await saveRecording();
 
@@ -73,8 +80,7 @@ async function watchAndListen() {
 
   await expectInTime("After a change of engine", 1, async () => {
     slide("Time", 10);
-    await press("V12");
-    recording = await saveRecording();
+    await blendInto("V12");
   });
 
   await press("Run it live");
@@ -89,8 +95,7 @@ async function watchAndListen() {
 
   await expectInTime("After a change of run", 4, async () => {
     slide("Time", 40);
-    await press("Braking");
-    recording = await saveRecording();
+    await blendInto("Braking");
   });
   await expectInTime("Under braking", 9, () => slide("Time", 90));
 

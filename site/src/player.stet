@@ -23,6 +23,9 @@ pub live plan = @saved_plan.value
 pub var time = 0.0
 var seek_count = 0
 
+// When the drive's sound was set going, by the audio clock. It's none if that isn't playing.
+var playing_since: F64? = none
+
 pub var pedal: Percent = 15
 pub var seconds_revved = 0.0
 var standing_car = Car { rpm: 1 }
@@ -40,7 +43,7 @@ pub live car = if @mode == :revving { @standing_car } else { @trip.car(@time) }
 
 // How long the audio has stood still while there was something for it to play.
 var stalled_for = 0s
-live has_sound_to_play = @mode == :revving or @recording is not none
+live has_sound_to_play = @mode == :revving or @recording is not none or @playing_since is not none
 pub live is_waiting_for_audio = @stalled_for >= 3s
 
 // Starts a mode, or falls silent if it's already on.
@@ -55,6 +58,7 @@ pub fn toggle(wanted: Mode) {
   }
 
   @mode = wanted
+  if @time >= end_time { @time = 0.0 }
   if wanted == :revving {
     @time = 0.0
     @standing_car = Car { rpm: idle_rpm(@unnamed.gearbox.shift_rpm) }
@@ -83,9 +87,14 @@ task keep_recording {
 
   @recording = none
 
+  // If the speakers have yet to wake, there's nothing to blend from, so the drive starts afresh.
+  if @playing_since is some(since) and since == AudioClock.now() { seek(@time) }
+
   // A slider that's being dragged shouldn't start a recording at every notch.
   await sleep(120ms)
-  @recording = await make_recording()
+  made = await make_recording()
+  @recording = made
+  if @playing_since is not none { speaker.blend_into(made) }
 }
 
 // It's of the engine and the plan as they are at the call, whatever changes during the wait.
@@ -94,29 +103,37 @@ pub fn make_recording() -> Recording {
   await worker.run(() => record(engine, planned)) else record(engine, planned)
 }
 
-// A change to the engine or the plan holds the car until there's a new recording, and then it
-// carries on.
+// The car waits for the latest recording before it sets off, or goes on from another place on the
+// tape. After that, no change stops it.
 task drive {
-  run while @mode == :driving and @recording is not none
+  run while @mode == :driving
+  restart on @seek_count
 
-  speaker.cue(@recording else return)
-  on_exit(speaker.hush)
-  if @time >= end_time { @time = 0.0 }
-  while @time < end_time { await play_until_seek() }
+  await until @recording is not none or @time >= end_time
+  if @recording is some(recording) {
+    speaker.cue(recording)
+    await play_to_the_end()
+  }
+
   @time = 0.0
   @mode = :silent
 }
 
 // The picture keeps time with what's reaching the ear.
-fn play_until_seek() {
-  (from, seeks) = (@time, @seek_count)
+fn play_to_the_end() {
+  on_exit(() => {
+    speaker.hush()
+    @playing_since = none
+  })
+
+  from = @time
   speaker.play_from(from)
   started = AudioClock.now()
+  @playing_since = started
   var last_frame = await Window.next_frame()
   while @time < end_time {
     now = await Window.next_frame()
-    if @seek_count != seeks { return }
-    heard = from + (AudioClock.now() - started) - AudioClock.latency()
+    heard = from + (AudioClock.now() - started) - speaker.start_delay - AudioClock.latency()
 
     // The picture may run a little ahead of the sound, but it mustn't set off without it.
     if heard > from {

@@ -50,18 +50,100 @@ test "another engine takes over in the middle of a drive" {
   expect tab.is_visible("Drive past")
 }
 
-test "another run takes over in the middle of a drive, once it has been recorded" {
-  set_time_limit(2m)
+// Rolling Thunder in Steady, so many tenths of a second into a drive.
+fn steady_drive(tenths: Int) -> BrowserTab {
   tab = open_with(thunder())
   tab.click("Steady")
+  wait(1s)
   tab.click("Drive past")
-  wait(4s)
+  pass(100ms * (tenths + 1))
+  expect tab.value("Time") == "{tenths}"
+  tab
+}
+
+fn expect_to_roll_on(tab: BrowserTab, from: Int, to: Int) {
+  for tenths in from..=to {
+    pass(100ms)
+    expect tab.value("Time") == "{tenths}"
+  }
+}
+
+test "another run takes over in the middle of a drive, and the car doesn't wait for it" {
+  set_time_limit(2m)
+  tab = steady_drive(40)
   tab.click("Braking")
-  held = tab.value("Time")
-  wait(100ms)
-  expect tab.value("Time") == held and held.starts_with("3") and tab.is_visible("Pause")
-  pass(6s)
+  expect_to_roll_on(tab, 41, 45)
+  pass(5500ms)
   expect dashboard(tab)[1] == "2 of 5"
+}
+
+test "the dashboard follows another engine at once, and the drive still takes 13 seconds" {
+  set_time_limit(2m)
+  tab = steady_drive(20)
+  tab.click("V12")
+  expect dashboard(tab)[0] == "7,200 rpm"
+  expect_to_roll_on(tab, 21, 129)
+  pass(200ms)
+  expect tab.is_visible("Drive past")
+}
+
+test "the dashboard follows another gear at once" {
+  set_time_limit(2m)
+  tab = steady_drive(20)
+  tab.type("Gear", "5")
+  expect dashboard(tab) == ["3,700 rpm", "5 of 5", "120 km/h"]
+  expect_to_roll_on(tab, 21, 25)
+}
+
+test "the car keeps going while a pipe is dragged" {
+  set_time_limit(2m)
+  tab = steady_drive(10)
+  tab.click("Pipes")
+  for notch in 1..=11 {
+    tab.type("Left tailpipe", "{210 - 10 * notch}")
+    expect_to_roll_on(tab, 10 + notch, 10 + notch)
+  }
+}
+
+// No recording is ready while a slider keeps moving.
+fn keep_changing(tab: BrowserTab) {
+  for meters in 11..21 {
+    tab.type("From the road", "{meters}")
+    wait(100ms)
+  }
+}
+
+test "after a pause or a move along the tape, the car waits for the latest recording" {
+  set_time_limit(2m)
+  tab = steady_drive(20)
+  tab.click("V12")
+  if each(true, false) {
+    tab.click("Pause")
+    tab.click("Drive past")
+  } else {
+    tab.type("Time", "110")
+  }
+
+  held = tab.value("Time")
+  keep_changing(tab)
+  expect tab.value("Time") == held and tab.is_visible("Pause")
+  pass(500ms)
+  expect tab.value("Time") != held
+}
+
+test "a drive ends at the end of the tape, though the latest recording isn't ready" {
+  set_time_limit(2m)
+  tab = steady_drive(10)
+  if each(true, false) {
+    tab.type("Time", "125")
+    pass(200ms)
+    keep_changing(tab)
+  } else {
+    tab.click("V12")
+    tab.type("Time", "130")
+  }
+
+  expect tab.is_visible("Drive past") and tab.value("Time") == "0"
 }
 
 test "leaving the tab pauses the drive" {
@@ -234,6 +316,30 @@ test "making a recording doesn't count toward the notice, or take it away"
       pass(1s)
     },
   )
+}
+
+test "a change before the speakers have woken makes the car wait for the latest recording"
+    with AudioClock = FakeAudioClock { wakes_at: Clock.now() + 2s } {
+  set_time_limit(2m)
+  tab = open_with(cruiser())
+  pass(1s)
+  tab.click("Drive past")
+  pass(500ms)
+  keep_changing(tab)
+  expect tab.value("Time") == "0"
+  pass(500ms)
+  expect tab.value("Time") != "0"
+}
+
+test "audio that stalls under the old sound holds the car and gets the notice, whatever is changed"
+    with AudioClock = FakeAudioClock { wakes_at: Clock.now(), stalls: [(2s, 1h)] } {
+  set_time_limit(3m)
+  tab = open_with(cruiser())
+  pass(1s)
+  tab.click("Drive past")
+  pass(1200ms)
+  for _ in 0..4 { keep_changing(tab) }
+  expect tab.is_visible(waiting) and tab.value("Time") == "10"
 }
 
 test "a pause clears the notice, and no number of tries moves the car in silence"
