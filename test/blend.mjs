@@ -3,16 +3,12 @@
 import { runInPage } from "./support/chromium.mjs";
 
 async function changeAndListen() {
-  const { button, expect, press, saveRecording, until } = await import("/support/controls.mjs");
-  const { rate } = await import("/support/speakers.mjs");
+  const { button, choose, expect, press, recordingAfter, slide, until } = await import("/support/controls.mjs");
+  const { listenFor, rate } = await import("/support/speakers.mjs");
   const drives = await import("/support/drives.mjs");
-  const { expectBlends, expectFirings, expectOnly, samples, setOff } = drives;
+  const { expectBlends, expectFirings, expectOnly, pause, samples, setOff, shownTime } = drives;
 
   const report = [];
-  async function recordingAfter(change) {
-    await change();
-    return saveRecording();
-  }
 
   // How much of each of two recordings there is in the fiftieth of a second around a sample.
   function strengths(heard, one, other, middle) {
@@ -24,7 +20,17 @@ async function changeAndListen() {
 
   await press("Steady");
   const v12 = await recordingAfter(() => press("V12"));
+  const single = await recordingAfter(() => press("Single"));
   const thunder = await recordingAfter(() => press("Cross-plane V8"));
+
+  // Lets the drive run to 6 s, and expects it to have blended from Rolling Thunder into each of these.
+  async function expectToEndWith(drive, recordings, what) {
+    await drive.reach(6);
+    await pause();
+    const starts = expectBlends(drive, [thunder, ...recordings], 6);
+    report.push(`Blends began at ${starts.map((start) => (start / rate).toFixed(2)).join(" and ")} s, to end with ${what}.`);
+    expectOnly(drive, recordings.at(-1), samples(5), samples(6), what);
+  }
 
   async function anotherEngine() {
     const drive = await setOff(thunder);
@@ -45,7 +51,52 @@ async function changeAndListen() {
     expect(halfway.every((strength) => 0.65 < strength && strength < 0.75), report.at(-1));
   }
 
-  await anotherEngine();
+  async function anotherGear() {
+    const fifth = await recordingAfter(() => choose("gear", 5));
+    choose("gear", "");
+    const drive = await setOff(thunder);
+    await drive.reach(2);
+    choose("gear", 5);
+    await drive.recordBy(3.6);
+    await expectToEndWith(drive, [fifth], "fifth gear");
+    expectFirings(drive, 5, 273);
+    choose("gear", "");
+  }
+
+  async function draggedPipe() {
+    await press("Pipes");
+    const short = await recordingAfter(() => slide("Left tailpipe", 100));
+    slide("Left tailpipe", 210);
+    const drive = await setOff(thunder);
+    await drive.reach(1);
+    for (let length = 210; length > 100; ) {
+      await new Promise(requestAnimationFrame);
+      length = Math.max(Math.round(210 - 55 * (drive.soundTime() - 1)), 100);
+      slide("Left tailpipe", length);
+    }
+
+    expect(shownTime() > 2.5, `The car only got to ${shownTime()} s during the drag.`);
+    await drive.recordBy(3.6);
+    await expectToEndWith(drive, [short], "the short tailpipe");
+  }
+
+  async function changeDuringBlend() {
+    const drive = await setOff(thunder);
+    await drive.reach(1);
+    await press("Single");
+    await drive.recordBy(2);
+    await listenFor(0.1);
+    await press("V12");
+    await drive.recordBy(3.6);
+    await expectToEndWith(drive, [single, v12], "the V12");
+  }
+
+  for (const check of [anotherEngine, anotherGear, draggedPipe, changeDuringBlend]) {
+    slide("Time", 0);
+    await press("Cross-plane V8");
+    await check();
+  }
+
   return report.join("\n");
 }
 

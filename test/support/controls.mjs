@@ -26,6 +26,12 @@ export function slide(label, value) {
   slider.dispatchEvent(new Event("input", { bubbles: true }));
 }
 
+export function choose(id, value) {
+  const list = document.getElementById(id);
+  list.value = value;
+  list.dispatchEvent(new Event("change", { bubbles: true }));
+}
+
 // Saves the recording, and gives the WAV's left and right channels, where full scale is 1.
 export async function saveRecording() {
   let file;
@@ -40,4 +46,9 @@ export async function saveRecording() {
   return [0, 1].map((channel) =>
     Float32Array.from({ length: samples.length / 2 }, (_, at) => samples[2 * at + channel] / 32_768),
   );
+}
+
+export async function recordingAfter(change) {
+  await change();
+  return saveRecording();
 }

@@ -127,6 +127,23 @@ test "choosing another engine while a recording is being saved doesn't change wh
   expect tab.downloads().map(file => file.name) == ["potato-potato.wav"]
 }
 
+test "a recording that's saved after a blend is the one that's saved after a reload" {
+  set_time_limit(2m)
+  tab = open_with(thunder())
+  tab.click("Steady")
+  tab.click("Drive past")
+  wait(2s)
+  tab.type("Gear", "5")
+  wait(1s)
+  tab.click("Save recording")
+  wait(1s)
+  tab.reload()
+  tab.click("Save recording")
+  wait(1s)
+  is_same = tab.downloads()[0].body == tab.downloads()[1].body
+  expect is_same
+}
+
 type Step = choose | rename | stand_back | change_run | undo | save
 
 test "each press of Save recording saves what was shown at that moment, whatever is done next" {
