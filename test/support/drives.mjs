@@ -23,7 +23,11 @@ export async function setOff(recording, from = 0, act = () => press("Drive past"
   const origin = end - rate / 10 - place;
   const soundTime = () => context.currentTime - origin / rate;
   return {
-    heard: played.map((channel) => channel.subarray(origin)),
+    // What's been played so far, lined up with the recording.
+    get heard() {
+      return played.map((ear) => Float32Array.from({ length: 15 * rate }, (_, at) => ear[origin + at] ?? 0));
+    },
+
     soundTime,
     reach: (seconds) => listenFor(seconds - soundTime()),
 

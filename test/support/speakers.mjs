@@ -9,8 +9,8 @@ let playedCount = 0;
 
 export let context;
 
-// A script can make these as long as they are for Bluetooth headphones.
-export const delays = { secondsToWake: 0, secondsToEar: 0 };
+// A script can make these as long as they are for Bluetooth headphones, or on a slow phone.
+export const delays = { secondsToWake: 0, secondsToEar: 0, secondsToCopy: 0 };
 
 window.AudioContext = class extends AudioContext {
   #inlet = new GainNode(this, { channelCount: 2, channelCountMode: "explicit" });
@@ -39,6 +39,12 @@ window.AudioContext = class extends AudioContext {
 
   get outputLatency() {
     return delays.secondsToEar;
+  }
+
+  createBuffer(...size) {
+    const end = performance.now() + 1000 * delays.secondsToCopy;
+    while (performance.now() < end);
+    return super.createBuffer(...size);
   }
 
   async resume() {
