@@ -14,9 +14,14 @@ svg { height: 9rem }
 .at-ear { stroke: var(--gold); stroke-width: 2 }
 
 .mark, .playhead { position: absolute; inset-block: 0 }
-.mark { padding: 0.1rem 0.3rem; border-left: 1px solid #fff2; color: var(--muted-foreground); font-size: 0.75rem }
+.mark { top: 1.2rem; padding: 0.1rem 0.3rem; border-left: 1px solid #fff2; font-size: 0.75rem }
 .passing { display: flex; align-items: end; border-color: #ffd27d80; color: var(--gold) }
 .playhead { width: 2px; background: white }
+
+.numbers { position: absolute; inset: 0.1rem 0 auto; container-type: inline-size; color: var(--muted-foreground); font-size: 0.75rem; --room: 1em }
+.numbers, .earlier { display: flex }
+.earlier { flex: none; min-width: min(var(--mark) - var(--room) / 2, 100cqw - var(--numbers-left) * var(--room) - 0.2rem) }
+.shift { flex: none; width: var(--room); text-align: center }
 
 input { position: absolute; inset: 0 -8px; width: auto; max-width: none; height: 100%; margin: 0; opacity: 0; cursor: ew-resize }
 

@@ -22,7 +22,7 @@ const scale_steps = [0.1, 0.2, 0.5, 1.0, 2.0, 3.0, 6.0, 12.0]
 pub view Tape() {
   live heard = List.filled_by(points, at => player.trip.heard(time_of(at)))
   live pitches = Pitches(player.trip, @heard)
-  live gears = player.trip.gears_used()
+  live shift_times = player.trip.shift_times()
 
   <section class="panel" aria-label="The recording">
     <header>
@@ -43,9 +43,16 @@ pub view Tape() {
           if player.recording is some(recording) { <Loudness recording={recording}/> }
           <Pitch pitches={@pitches}/>
         </svg>
-        for at, time in player.trip.shift_times() key at {
-          <span class="mark shift" style.left="{percent(time)}%">"{@gears[at + 1] + 1}"</span>
+        for at, time in @shift_times key at {
+          <span class="mark change" style.left="{percent(time)}%"></span>
         }
+        <div class="numbers">
+          <GearNumbers
+            times={@shift_times}
+            gears={player.trip.gears_used()}
+            count={@shift_times.size}
+          />
+        </div>
         <span class="mark passing" style.left="{percent(passing_time)}%">"passes you"</span>
         <Playhead/>
       </div>
@@ -85,6 +92,22 @@ fn fall_or_rise(trip: Trip) -> Text {
     "falls {size}"
   } else {
     "rises {size}"
+  }
+}
+
+// The numbers of the first `count` changes. Only the browser knows how wide the tape is, so its
+// layout keeps them apart: each follows a box that reaches to its mark, and holds those before it.
+// The box grows if they need more room, and stops short if the later ones do.
+view GearNumbers(times: List<F64>, gears: List<Size>, count: Int) {
+  if count > 0 {
+    <span
+      class="earlier"
+      style.--mark="{percent(times[count - 1])}cqw"
+      style.--numbers-left="{times.size - count + 1}"
+    >
+      <GearNumbers times={times} gears={gears} count={count - 1}/>
+    </span>
+    <span class="shift">"{gears[count] + 1}"</span>
   }
 }
 

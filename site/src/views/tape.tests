@@ -76,11 +76,56 @@ test "a change that's too small to show is neither a fall nor a rise" {
 test "a gear change is marked where the dashboard shows it" {
   tab = open_with(firing_at([0, 360]))
   expect tab.texts(css(".shift")) == ["2", "3", "4"]
-  expect tab.attribute(css(".shift", text: "2"), "style") == "left: 29%;"
+  expect tab.attribute(css(".change:first-of-type"), "style") == "left: 29%;"
   tab.type("Time", "37")
   expect tab.texts(css(".dashboard dd"))[1] == "1 of 4"
   tab.type("Time", "38")
   expect tab.texts(css(".dashboard dd"))[1] == "2 of 4"
+}
+
+// Each number is whole, within the tape, clear of the last, and near its own mark.
+fn expect_legible(tab: BrowserTab, numbers: List<Text>, leeway: F64) {
+  expect tab.texts(css(".shift")) == numbers
+  tape = tab.bounding_box(css(".tape"))
+  var taken_to = tape.x
+  for at, number in numbers {
+    label = tab.bounding_box(css(".shift", text: number))
+    mark = tab.bounding_box(css(".change:nth-of-type({at + 1})"))
+    expect label.x >= taken_to and not tab.overflows_horizontally(css(".shift", text: number))
+    expect (label.x + label.width / 2.0).is_near(mark.x, leeway)
+    taken_to = label.x + label.width
+  }
+
+  expect taken_to <= tape.x + tape.width - 3.0
+}
+
+test "on a phone, close changes' numbers stand apart, and one near the end is whole" {
+  set_time_limit(2m)
+  tab = open_with(Engine { ..thunder(), gearbox: Gearbox([100, 99, 98, 97, 40], 6000) })
+  expect_legible(tab, ["2", "3", "4", "5"], 0.1)
+  tab.resize(375, 800)
+  expect_legible(tab, ["2", "3", "4", "5"], 30.0)
+  tab.click("Braking")
+  tab.type("Speed slider", "180")
+  expect tab.attribute(css(".change"), "style") == "left: 96.4%;"
+  expect_legible(tab, ["4"], 0.1)
+}
+
+test "seven close gears' numbers are all legible on the narrowest phone" {
+  set_time_limit(2m)
+  tab = open_with(Engine { ..thunder(), gearbox: Gearbox([100, 99, 98, 97, 96, 95, 94], 6000) })
+  tab.resize(320, 800)
+  expect_legible(tab, ["2", "3", "4", "5", "6", "7"], 50.0)
+}
+
+test "numbers that crowd the end of the tape all move back from it" {
+  set_time_limit(2m)
+  tab = open_with(Engine { ..thunder(), gearbox: Gearbox([31, 30, 29, 20], 6000) })
+  tab.resize(320, 800)
+  tab.click("Braking")
+  tab.type("Speed slider", "320")
+  expect tab.attribute(css(".change:nth-of-type(3)"), "style") == "left: 99%;"
+  expect_legible(tab, ["3", "2", "1"], 20.0)
 }
 
 test "the car is level with the listener where the tape says that it passes" {
@@ -212,7 +257,7 @@ test "a braking car changes down, and the tape marks each change with the gear e
   tab = open_with(thunder())
   tab.click("Braking")
   expect tab.texts(css(".shift")) == ["2", "1"]
-  expect tab.attribute(css(".shift", text: "2"), "style") == "left: 72.8%;"
+  expect tab.attribute(css(".change:first-of-type"), "style") == "left: 72.8%;"
   for (tenths, shown) in [
     ("80", "6,000 rpm, 3 of 5, 120 km/h"),
     ("90", "4,750 rpm, 3 of 5, 95 km/h"),
