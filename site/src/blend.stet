@@ -10,6 +10,8 @@ const blend_samples = sample_rate / 2
 // outlast the recordings is cut short with them.
 pub fn blend(from: Recording, to: Recording, start: Size) -> Recording {
   require start <= from.left.size == to.left.size
+  claim joins(result.left, from.left, to.left, start)
+  claim joins(result.right, from.right, to.right, start)
 
   end = min(start + blend_samples, to.left.size)
   left = fades(from.left[start..end], to.left[start..end])
@@ -24,6 +26,13 @@ pub fn blend(from: Recording, to: Recording, start: Size) -> Recording {
   Recording {
     left: splice(from.left, left.map(fade => fade.level(lift)), to.left, start),
     right: splice(from.right, right.map(fade => fade.level(lift)), to.right, start),
+  }
+}
+
+// Outside its half second, a blend is one recording or the other, sample for sample and in time.
+spec fn joins(mix: [Level], from: [Level], to: [Level], start: Int) -> Bool {
+  mix.size == to.size and every at, level in mix {
+    (at >= start or level == from[at]) and (at < start + 22_050 or level == to[at])
   }
 }
 

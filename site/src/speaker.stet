@@ -73,6 +73,8 @@ fn output_latency() -> F64 {
 
 // Makes a recording ready for `play_from`.
 pub fn cue(recording: Recording) {
+  claim before to_buffer(_, copied) { copied == recording }
+
   if @cued is some(track) and track.recording == recording { return }
   @cued = Track { recording, buffer: to_buffer(@audio else return, recording) }
 }
@@ -114,6 +116,8 @@ pub fn blend_into(recording: Recording) {
 
 // Returns false, and leaves the sound as it was, if `notice` seconds weren't enough.
 fn try_blend(recording: Recording, notice: F64) -> Bool {
+  claim before to_buffer(_, copied) { blend(to: recording) returned copied }
+
   (some(context), some(output), some(current)) = (@audio, @fader, @playing) else return true
 
   // The last blend's source may not have begun yet, and the one before it would play on till then.
