@@ -66,7 +66,7 @@ The listener always stands where the car will be after eight seconds, and also h
 - Only tested: each classic's WAV is compared with a fingerprint that was taken then (recording.tests).
 
 **No pipe setting can take the sound beyond a fixed level,** which is half of full scale.
-- Proved: no sample is louder in a recording (level.stet), in the samples that are handed to the browser to play it (app.stet), or in the live engine (bench.stet). The WAV holds just the recording's samples (wav.stet), and a pipe's echoes stay in range without being clipped (pipe.stet). The compiler lets only speaker.stet use Web Audio. It wouldn't stop an `<audio>` tag, and the page has none.
+- Proved: no sample is louder in a recording (level.stet), in the samples that are handed to the browser to play it or a blend (app.stet), or in the live engine (bench.stet). The WAV holds just the recording's samples (wav.stet), and a pipe's echoes stay in range without being clipped (pipe.stet). The compiler lets only speaker.stet use Web Audio. It wouldn't stop an `<audio>` tag, and the page has none.
 - Only tested: speaker.stet's calls to the browser, which a claim can't name. So it's tests that show that they add no gain, and play one sound at a time. The same goes for the WAV's header, and for the sound's not being silence.
 - How loud that level is in your ears depends on your volume control.
 
@@ -82,6 +82,11 @@ The listener always stands where the car will be after eight seconds, and also h
 - Proved: given how far the sound has got, the next frame's time is within 0.05 s of it, or else stands still until the sound catches up (pacing.stet). So the car waits for speakers that are slow to wake.
 - Only tested: working out how far the sound has got, starting it at the right place, holding the car until it starts, and the notice.
 
+**A change during a drive never stops the car or leaves a gap, and you end up hearing just what Save recording gives.**
+- Proved: a blend is the old sound up to its start, and the new recording from half a second later, sample for sample and at the same moment of the drive (blend.stet). The speaker mixes it into the recording that it was given (speaker.stet).
+- Only tested: that the car keeps going, that the recording is your latest choice, and that the browser joins the sounds without a gap or a click. So is the half second itself: its 71%, and that a loud one sags and isn't clipped.
+- The new sound usually begins to come in under a second after a change. On a busy machine it takes longer, so the scripts hold the audio if a recording is late.
+
 **When you choose another engine, the one that you worked on is in the garage or Not kept, or you're told that it isn't.**
 - Proved: a choice replaces it only after it's been read back from the browser's storage, or a notice has been shown, unless it counts as an unchanged classic or surprise (garage.stet). The compiler lets only a choice, a link and the workshop's edits load an engine (app.stet). Undo and Redo are outside this rule.
 - Only tested: telling which engines are unchanged, what the notice says, which five the row holds, what a link does, and how the run's settings are stored.
@@ -90,12 +95,14 @@ The listener always stands where the car will be after eight seconds, and also h
 - Proved: keeping an engine drops nothing else from the garage, readable or not, and scrapping one drops only that one. Making room in Not kept never drops what can't be read (row.stet).
 - Only tested: finding the engines in damaged text, and writing the rest back. Tests damage each character of an engine in turn, and cut a list short at every length.
 
-The rest isn't proved. Page tests work the controls and read back the figures and drawings. They can't hear, so four scripts measure what the built page sends to Chromium's speakers, on the real clock. The sound has been checked by measurement, and not yet by ear.
+The rest isn't proved. Page tests work the controls and read back the figures and drawings. They can't hear, so six scripts measure what the built page sends to Chromium's speakers, on the real clock. The sound has been checked by measurement, and not yet by ear.
 
 | Script | What it checks |
 |-|-|
 | test/drive.mjs | A whole drive is the saved WAV, sample for sample, from left to right and within the safe level. |
 | test/timing.mjs | The sound and the picture agree after a slow start, a pause, a move along the tape, a stall, and a change of engine or of run. |
+| test/blend.mjs | After a change of engine or gear, a drag, or two changes in a row, every sample is a recording or a blend, and the firing rates are right. |
+| test/latest.mjs | The latest choice is heard after a pause, a move, the end, a change during a blend, and on a slow device. A blend as the car passes is within the safe level, and a new name changes nothing. |
 | test/speaker.mjs | The live engine has the right note and a safe level, and only one sound plays at a time. |
 | test/waiting.mjs | The notice comes and goes when the real audio is held up, at the start or later, in a drive or live. |
 
@@ -112,7 +119,7 @@ All of these are in site/src.
 |-|-|
 | What an engine is | engine, gearbox, classics, link |
 | Its voice | crank, pipe, filters, voice, level, bench, traces |
-| The trip past the listener | plan, driver, cruise, trip, recording, wav |
+| The trip past the listener | plan, driver, cruise, trip, recording, blend, wav |
 | The page's state | workshop, garage, row, player, pacing, speaker |
 | What's drawn | app, views/, plot, words |
 
