@@ -34,6 +34,8 @@ export async function setOff(recording, from = 0, act = () => press("Drive past"
     // A recording takes about half a second to make, but several on a machine that's busy with other
     // scripts. If it's not ready by this time, the speakers wait for it.
     async recordBy(seconds) {
+      // The page may still be showing the last recording.
+      await new Promise(requestAnimationFrame);
       await until("the recording is ready, or due", () => isRecorded() || soundTime() > seconds);
       if (isRecorded()) return;
       await context.suspend();
