@@ -18,7 +18,7 @@ It's written in Stet, whose pages are experimental. It has been tried only in Ch
 - The run, its speed and gear, and your distance from the road outlast a reload, and are the same in every tab. They aren't part of the engine, so choosing one, Undo and Redo leave them alone. If any is damaged in storage, all four go back to their defaults.
 - Change the engine, the run, its settings or your distance during a drive, and the car keeps going. The pictures and readings follow at once. The old sound plays on until the new recording is ready, and then blends into it over half a second, at the same moment of the drive.
   - Halfway through, each is at 71% of its own strength. If that would take the sound past the safe level, as it can while the car passes, the blend sags just enough to stay within it.
-  - If the two are the same for that half second, there's nothing to blend, and the sound doesn't swell.
+  - If the two are the same for that half second, there's nothing to blend, and the sound doesn't swell. Two that are only alike can swell or partly cancel, as when you go from Steady to Braking or move a few meters.
   - A change during a blend starts another, from whatever is being heard, so you end up with your latest choice. If the drive ends first, it just ends.
   - Starting, carrying on after a pause and moving along the tape play only your latest choice, with no blend, and the car waits for its recording. So does a change while the audio has yet to start. A new name doesn't touch the sound.
 - The tape's summary says how far the pitch that you hear, revs included, falls or rises from 7 s to 9 s. Its pitch lines are scaled to the run, in semitones from the pitch that the driver hears at 8 s. Each gear change's number is the gear entered, and moves aside only as far as it must to clear its neighbors and the tape's end.
@@ -42,6 +42,8 @@ The listener always stands where the car will be after eight seconds, and also h
 
 ## The rules that it keeps
 
+What's proved holds for every engine and setting. One gap is common to all these rules: it's only tested that the page gives them the engine, run and settings that you chose, and that it shows and saves what they work out.
+
 **Each cylinder fires exactly once per engine cycle.**
 - Proved: in each cycle, the crank fires each cylinder once, at its angle, and that cylinder's header is given one pulse on that very sample (crank.stet, voice.stet). This holds at any engine speed, and even if the engine is rebuilt while it runs, since new angles wait for the next cycle (bench.stet).
 - Only tested: that each pulse is strong enough to hear, and comes out of the pipes just once. Tests count the pulses that come out of every header, from 650 to 18,000 rpm, and out of a pipe whose length is being changed.
@@ -52,22 +54,22 @@ The listener always stands where the car will be after eight seconds, and also h
 
 **Whatever you choose, the engine stays between idle and its shift speed, and the car never goes backward.**
 - Proved, of all three runs (trip.stet): the engine speed at every instant, even before the recording begins, and the car's speed and position at every step of 0.01 s.
-- Only tested: what the idle speed is, and the car's position between steps and before the recording.
+- Only tested: what the idle speed is, the live engine's speed, and the car's position between steps and before the recording.
 
 **In Steady the engine's speed never changes, so the pitch falls only by the travel delay.**
 - Proved: the engine speed is the same at every instant (trip.stet), and the road speed, gear and throttle at every step. The gear and the speed that are used are those given under "Using it", and the engine speed is the wheels' to the nearest rpm, or idle (cruise.stet).
-- Only tested: that the page's settings reach those rules, what it says of them, the recorded pitch, and that the sound is there from the fade-in on.
+- Only tested: the recorded pitch, and that the sound is there from the start.
 
 **Braking changes down just when it should.**
-- Proved (cruise.stet): it's Steady until 8 s, and then loses 25 km/h each second. It changes down by one gear at the first step at which that's due, and at no other. The throttle is open only in the 0.12 s of a change, and a car that has stopped idles, and changes no more.
+- Proved (cruise.stet): it's Steady until 8 s, and then loses 25 km/h each second. From then on, it changes down by one gear as soon as "Using it" says, and at no other time. While it brakes, the throttle is open only in the 0.12 s of a change. A car that has stopped idles, and changes no more.
 - Only tested: how the revs rise in a blip, and how far the car goes. Tests compare any gearbox's run with a plain model.
 
 **Every Flat out recording is as it was before there were other runs.**
 - Only tested: each classic's WAV is compared with a fingerprint that was taken then (recording.tests).
 
 **No pipe setting can take the sound beyond a fixed level,** which is half of full scale.
-- Proved: no sample is louder in a recording (level.stet), in the samples that are handed to the browser to play it or a blend (app.stet), or in the live engine (bench.stet). The WAV holds just the recording's samples (wav.stet), and a pipe's echoes stay in range without being clipped (pipe.stet). The compiler lets only speaker.stet use Web Audio. It wouldn't stop an `<audio>` tag, and the page has none.
-- Only tested: speaker.stet's calls to the browser, which a claim can't name. So it's tests that show that they add no gain, and play one sound at a time. The same goes for the WAV's header, and for the sound's not being silence.
+- Proved: no sample passes that level in a recording (level.stet), in a recording or a blend as it's handed to the browser (app.stet), or in the live engine (bench.stet). The WAV holds just the recording's samples (wav.stet), and a pipe's echoes stay in range without being clipped (pipe.stet). The compiler lets only speaker.stet use Web Audio. It wouldn't stop an `<audio>` tag, and the page has none.
+- Only tested: that the browser is told to play one sound at a time, and no louder than it was made. So are the WAV's header, and that there's any sound at all.
 - How loud that level is in your ears depends on your volume control.
 
 **The recording follows the driver.**
@@ -76,24 +78,25 @@ The listener always stands where the car will be after eight seconds, and also h
 
 **The car goes from left to right.**
 - Proved: the left channel is handed only the recording's left samples, and the right only its right (speaker.stet).
-- Only tested: that the left is the louder as the car comes, and that both reach the speakers.
+- Only tested: that the left is the louder as the car comes, that a blend keeps the two apart, and that both reach the speakers.
 
 **The sound keeps time with the picture.**
-- Proved: given how far the sound has got, the next frame's time is within 0.05 s of it, or else stands still until the sound catches up (pacing.stet). So the car waits for speakers that are slow to wake.
-- Only tested: working out how far the sound has got, starting it at the right place, holding the car until it starts, and the notice.
+- Proved: given how far the sound has got, the next frame's time is within 0.05 s of it, or else stands still until the sound catches up (pacing.stet).
+- Only tested: working out how far the sound has got, starting it at the right place, that the car waits for speakers that are slow to wake, and the notice.
 
 **A change during a drive never stops the car or leaves a gap, and you end up hearing just what Save recording gives.**
-- Proved: a blend is the old sound up to its start, and the new recording from half a second later, sample for sample and at the same moment of the drive (blend.stet). The speaker mixes it into the recording that it was given (speaker.stet).
-- Only tested: that the car keeps going, that the recording is your latest choice, and that the browser joins the sounds without a gap or a click. So is the half second itself: its 71%, and that a loud one sags and isn't clipped.
-- The new sound usually begins to come in under a second after a change. On a busy machine it takes longer, so the scripts hold the audio if a recording is late.
+- Proved, of the mixing alone: a blend of two sounds is the first until it begins, and the second from half a second later, sample for sample (blend.stet).
+- Only tested: that a change brings a blend, from what you were hearing to your latest choice, at the right moment of the drive and with no gap or click. So is the car's keeping going, and the half second itself: its 71%, and that a loud one sags and isn't clipped.
+- The new sound usually begins to come in under a second after a change. A slow or busy device takes longer, and its picture can stand still for over half a second before it catches up. The scripts don't check that speed, since they hold the audio if a recording is late.
 
 **When you choose another engine, the one that you worked on is in the garage or Not kept, or you're told that it isn't.**
-- Proved: a choice replaces it only after it's been read back from the browser's storage, or a notice has been shown, unless it counts as an unchanged classic or surprise (garage.stet). The compiler lets only a choice, a link and the workshop's edits load an engine (app.stet). Undo and Redo are outside this rule.
+- Proved: before a choice replaces your engine, the page has found it in the browser's storage, or has shown a notice. An unchanged classic or surprise needs neither (garage.stet). The compiler lets only a choice, a link and the workshop's edits load an engine (app.stet).
 - Only tested: telling which engines are unchanged, what the notice says, which five the row holds, what a link does, and how the run's settings are stored.
+- The rule doesn't cover Undo and Redo, or an engine that later drops off the end of Not kept. Neither brings a notice.
 
 **One unreadable engine never hides or destroys another.**
-- Proved: keeping an engine drops nothing else from the garage, readable or not, and scrapping one drops only that one. Making room in Not kept never drops what can't be read (row.stet).
-- Only tested: finding the engines in damaged text, and writing the rest back. Tests damage each character of an engine in turn, and cut a list short at every length.
+- Proved, of a list of engines once it's been read: keeping one drops nothing else, readable or not, and scrapping one drops only that one. Making room in Not kept never drops what can't be read (row.stet).
+- Only tested: reading that list from storage, even from damaged text, and writing all of it back. Tests damage each character of an engine in turn, and cut a list short at every length.
 
 The rest isn't proved. Page tests work the controls and read back the figures and drawings. They can't hear, so six scripts measure what the built page sends to Chromium's speakers, on the real clock. The sound has been checked by measurement, and not yet by ear.
 
