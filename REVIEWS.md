@@ -1,5 +1,37 @@
 # Reviews
 
+## 2027-01-08, at 66bd588
+
+**One small bug was found.** This review looked where the one below didn't. The built page was tried in Chromium, with touch emulated, and by measurement and not by ear.
+
+### The bug
+
+**If the network is down at the first Run it live, it stays broken until a reload, and the page blames https.**
+
+- **Input:** open the page at 127.0.0.1. Go offline, and press Run it live. Go back online, and press it again.
+- **The right answer:** the engine runs at the second press. README.md says that it needs only https or your own machine, and the network is back. The notice at the first press shouldn't blame https.
+- **What it did:** every press gave silence and "The engine can't run live here. That needs a page served by https." It still did so 100 s after the network came back, while the page could fetch from its server. A dropped connection or a 404 at the first press does the same. Drive past still works. A reload cures it, but nothing says so, and that loses Undo's steps.
+
+### For the owner to decide
+
+Each of these was seen.
+
+1. **On a phone, a scroll that begins on a slider also sets it.** At 375 px, open Gears and swipe up from the middle of Gear 5. Rolling Thunder's ratios become 13.4, 13.3, 13.2, 13.1 and 13.0, and are stored. Undo brings them back. A swipe on From the road took 10 m to 51 m, which Undo doesn't cover, and one on the tape took a drive from 1 s to 11 s. A plain slider does the same in Chromium, but this page has many.
+2. **Run it live can be silent with no notice while it loads.** Have the server stop answering, and press it for the first time. For the 20 s that were watched, the button read Switch off and the dashboard 1,682 rpm, with no sound. The notice of waiting covers only audio that stands still.
+3. **Some stops cut the sound dead, which may click.** Pause fades out. Moving along the tape during a drive, Switch off, and going between a drive and the live engine don't. With the V12, the sound fell to nothing in one sample, from as much as 0.16 of full scale. The ticket asks for no click only in a blend.
+4. **Going to another tab pauses the drive,** and it stays paused when you come back. That looks deliberate, but README.md doesn't say so.
+5. **A damaged name in the stored settings resets only that setting.** Store `plan` as `{"run":"steady","spead":200,"gear":3,"setback":30}`, and reload. It's Steady in gear 3 from 30 m, at 120 km/h. README.md says that all four go back to their defaults.
+6. **On a touch screen, the bar is cramped.** At 375 px, the run's buttons hang 5 px below their strip. At 640 by 300, with the engine live, the bar covers over half of the screen.
+
+### What was tried
+
+- **Real mouse, touch and key events:** about 730 random presses and drags, with Undo and Redo in the middle of some. Nothing panicked, and each of the two runs ended with the same WAV and SVG as after a reload. Also the firing order by mouse and by keys, undoing a cylinder while it's held, typing during a drive, the shortcuts from several controls, and tapping Save recording straight from a half-typed speed or angle.
+- **Leaving and coming back:** Back and Forward across a link, during a drive and while a recording is made, and a frozen tab while another keeps an engine. No work was lost.
+- **A failing network:** dropped, hanging and 404, after the page has loaded. Drives went on working, and so did a page whose worker never loaded.
+- **Storage:** none allowed at all, a garage of 500, and 74 one-character cuts in an engine whose neighbors have accents, emoji and backslashes in their names.
+- **Names and layout:** 18 names of Unicode spaces, control characters and the like, and an engine near every limit at 320 and 820 px.
+- **The tests as JavaScript:** `stet test --js` passed 37 of 46 modules. It couldn't build the other nine, and says that this is a bug in Stet.
+
 ## 2027-01-08, at 3427d85
 
 **No bug was found.** The built page was tried in Chromium, by measurement and not by ear.
