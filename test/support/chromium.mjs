@@ -5,13 +5,20 @@ import { mkdtemp, readFile, rm } from "node:fs/promises";
 import { createServer } from "node:http";
 import { tmpdir } from "node:os";
 import { dirname, extname, join } from "node:path";
+import { json } from "node:stream/consumers";
 
 const types = { ".html": "text/html", ".js": "text/javascript", ".mjs": "text/javascript" };
 
-// The page can also import the files in this folder, from /support/.
-async function serve(site) {
+// The page can also import the files in this folder, from /support/, and ask for what outside.mjs offers.
+async function serve(site, outside) {
   const server = createServer(async (request, response) => {
     const path = request.url === "/" ? "/index.html" : new URL(request.url, "file:").pathname;
+    if (request.method === "POST") {
+      const [name, ...values] = await json(request);
+      await outside[name](...values);
+      return response.end();
+    }
+
     const folder = path.startsWith("/support/") ? dirname(import.meta.dirname) : site;
     const body = await readFile(join(folder, path)).catch(() => null);
     response.writeHead(body ? 200 : 404, { "content-type": types[extname(path)] ?? "text/plain" });
@@ -39,7 +46,8 @@ function connect(browser) {
 
 // Runs a function inside the page, and gives its result.
 export async function runInPage(steps) {
-  const server = await serve(process.env.SITE);
+  const outside = {};
+  const server = await serve(process.env.SITE, outside);
   const profile = await mkdtemp(join(tmpdir(), "engine-"));
   const browser = spawn(
     process.env.CHROME_PATH ?? process.env.CHROME ?? "chromium",
@@ -52,6 +60,7 @@ export async function runInPage(steps) {
     await send("Browser.setDownloadBehavior", { behavior: "deny" });
     const { targetId } = await send("Target.createTarget", { url: "about:blank" });
     const { sessionId } = await send("Target.attachToTarget", { targetId, flatten: true });
+    outside.devTools = (method, params) => send(method, params, sessionId);
     await send("Page.navigate", { url: `http://127.0.0.1:${server.address().port}/` }, sessionId);
     const call = { expression: `(${steps})()`, awaitPromise: true, returnByValue: true, userGesture: true };
     const { result, exceptionDetails } = await send("Runtime.evaluate", call, sessionId);

@@ -1,0 +1,44 @@
+#!/usr/bin/env node
+// Scrolls the built page with a finger, on the real clock, and listens for any change.
+import { runInPage } from "./support/chromium.mjs";
+
+async function scrollAndListen() {
+  const { button, expect, press, saveRecording, until } = await import("/support/controls.mjs");
+  const { listenFor, peak, played, rate } = await import("/support/speakers.mjs");
+  const { expectOnly, samples, setOff, shownTime } = await import("/support/drives.mjs");
+  const { becomePhone, pointOn, straight, touch } = await import("/support/fingers.mjs");
+
+  const slider = (label) => document.querySelector(`[aria-label="${label}"]`);
+
+  async function swipeUp(label) {
+    const point = await pointOn(slider(label), 0.6);
+    const top = scrollY;
+    await touch(point, straight(0, -120));
+    expect(scrollY > top, `A swipe on ${label} didn't scroll the page.`);
+  }
+
+  await becomePhone();
+  const recording = await saveRecording();
+
+  // The car is too far off to be heard at first.
+  const drive = await setOff(recording, 0, async () => {
+    await press("Drive past");
+    await until("the car is at 1 s", () => shownTime() > 1);
+  });
+  await swipeUp("Time");
+  const end = drive.soundTime() + 0.5;
+  await drive.reach(end);
+  expectOnly(drive, recording, samples(0.3), samples(end), "the recording, after a swipe on the tape");
+  expect(Math.abs(shownTime() - drive.soundTime()) < 1, `A swipe took the car to ${shownTime()} s.`);
+
+  await press("Run it live");
+  await swipeUp("Time");
+  expect(button("Switch off"), "A swipe on the tape switched the engine off.");
+  await swipeUp("Pedal");
+  expect(slider("Pedal").value === "15", `A swipe took the pedal to ${slider("Pedal").value}%.`);
+  const now = await listenFor(0.5);
+  expect(peak(played[0].subarray(now - rate / 4, now)) > 0.01, "The live engine is silent after a swipe.");
+  return "Scrolling changed nothing.";
+}
+
+console.log(await runInPage(scrollAndListen));
