@@ -6,7 +6,7 @@ async function scrollAndListen() {
   const { button, expect, press, saveRecording, until } = await import("/support/controls.mjs");
   const { listenFor, peak, played, rate } = await import("/support/speakers.mjs");
   const { expectOnly, samples, setOff, shownTime } = await import("/support/drives.mjs");
-  const { becomePhone, pointOn, straight, touch } = await import("/support/fingers.mjs");
+  const { becomePhone, fling, joinScroll, pointOn, straight, touch } = await import("/support/fingers.mjs");
 
   const slider = (label) => document.querySelector(`[aria-label="${label}"]`);
 
@@ -38,6 +38,29 @@ async function scrollAndListen() {
   expect(slider("Pedal").value === "15", `A swipe took the pedal to ${slider("Pedal").value}%.`);
   const now = await listenFor(0.5);
   expect(peak(played[0].subarray(now - rate / 4, now)) > 0.01, "The live engine is silent after a swipe.");
+
+  await press("Switch off");
+  await press("V12");
+  await press("Pipes");
+  await until("the pipes are shown", () => slider("Header 1"));
+  const engine = localStorage.engine;
+  const second = await pointOn(slider("Header 1"), 0.6);
+  await joinScroll({ x: 5, y: second.y }, second);
+  expect(localStorage.engine === engine, "A second finger that joined a scroll changed the engine.");
+
+  // A finger may come too late to stop a fling, or land between two sliders, and then it tries again.
+  let hasStoppedFling = false;
+  const watch = (event) => (hasStoppedFling = event.target.type === "range" && !event.cancelable);
+  document.addEventListener("touchstart", watch, { passive: false });
+  for (let tries = 0; !hasStoppedFling; tries++) {
+    expect(tries < 30, "No finger ever stopped a fling on a slider.");
+    const before = localStorage.engine;
+    const point = await pointOn(slider("Header 1"), 0.3 + tries / 50);
+    await fling({ x: 5, y: point.y });
+    await touch(point);
+    expect(!hasStoppedFling || localStorage.engine === before, "A finger that stopped a fling changed the engine.");
+  }
+
   return "Scrolling changed nothing.";
 }
 

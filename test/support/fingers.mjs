@@ -1,7 +1,7 @@
 // Runs in the page, and touches it as a finger does on a phone.
 import { devTools } from "./outside.mjs";
 
-export const sleep = (seconds) => new Promise((resolve) => setTimeout(resolve, 1000 * seconds));
+const sleep = (seconds) => new Promise((resolve) => setTimeout(resolve, 1000 * seconds));
 
 export async function becomePhone() {
   await devTools("Emulation.setDeviceMetricsOverride", { width: 375, height: 740, deviceScaleFactor: 1, mobile: true });
@@ -16,14 +16,32 @@ export async function pointOn(element, share) {
   return { x: x + share * width, y: y + height / 2 };
 }
 
-// Puts a finger down, moves it through points that are so far from there, and lifts it. If it doesn't
-// rest before that, it flings the page.
-export async function touch({ x, y }, path = [], secondsAtRest = 0.15) {
-  const send = (type, ...touchPoints) => devTools("Input.dispatchTouchEvent", { type, touchPoints });
-  await send("touchStart", { x, y });
-  for (const [right, down] of path) await send("touchMove", { x: x + right, y: y + down });
-  await sleep(secondsAtRest);
-  await send("touchEnd");
+const send = (type, touchPoints, timestamp) => devTools("Input.dispatchTouchEvent", { type, touchPoints, timestamp });
+
+// Puts a finger down, moves it through points that are so far from there, rests it and lifts it.
+export async function touch({ x, y }, path = []) {
+  await send("touchStart", [{ x, y }]);
+  for (const [right, down] of path) await send("touchMove", [{ x: x + right, y: y + down }]);
+  await sleep(0.15);
+  await send("touchEnd", []);
+}
+
+// Flicks a finger up, so that the page goes on moving. Its speed doesn't depend on the machine's.
+export async function fling({ x, y }) {
+  const start = Date.now() / 1000;
+  await send("touchStart", [{ x, y }], start);
+  for (const move of [1, 2, 3]) await send("touchMove", [{ x, y: y - 30 * move }], start + 0.016 * move);
+  await send("touchEnd", [], start + 0.05);
+}
+
+// Scrolls the page a little with one finger and back, and then puts a second down.
+export async function joinScroll(first, second) {
+  const raised = (pixels) => ({ x: first.x, y: first.y - pixels, id: 0 });
+  await send("touchStart", [raised(0)]);
+  for (const pixels of [30, 15]) await send("touchMove", [raised(pixels)]);
+  await sleep(0.15);
+  await send("touchStart", [raised(15), { ...second, id: 1 }]);
+  await send("touchEnd", []);
 }
 
 export const straight = (right, down, moves = 8) =>

@@ -1,3 +1,4 @@
+import random
 import test_tabs { BrowserTab, css, open_blank_tab, wait }
 
 with test_tabs
@@ -71,4 +72,61 @@ test "a tap sets a slider, and a sideways drag takes it along as one step for Un
   expect tab.attribute("Muffler", "aria-valuetext") == "100%"
   tab.click("Undo")
   expect tab.attribute("Muffler", "aria-valuetext") == "50%"
+}
+
+// Between them, these show every kind of slider that the page has.
+const screens: List<List<Text>> = [["Steady", "Pipes"], ["Gears", "Run it live"]]
+
+// The sliders are found on the page, so one that's added later is tried too.
+fn sliders(tab: BrowserTab) -> List<Text> {
+  labels = tab.screen().split('<').list()[1..].map(field => Text(field.cut(':').0))
+  labels.filter(label => tab.count(css("[type=range][aria-label='{label}']")) == 1)
+}
+
+fn settings(tab: BrowserTab, labels: [Text]) -> List<Text?> {
+  [tab.stored(:local, "engine"), tab.stored(:local, "plan")]
+    + labels.flat_map(label => [tab.value(label), tab.attribute(label, "aria-valuetext")])
+}
+
+test "no scroll from any slider changes anything, even while the finger is down" {
+  set_time_limit(5m)
+  tab = open_on_phone()
+  tab.set_frame_rate(2)
+  for button in screens[each(0..screens.size)] { tab.click(button) }
+  labels = sliders(tab)
+  expect labels.size == tab.count(css("[type=range]"))
+  before = settings(tab, labels)
+  var rng = random.new(1)
+  for label in labels {
+    (x, y) = touch(tab, label, 0.05 + 0.9 * rng.float())
+    expect settings(tab, labels) == before
+
+    // The finger trembles, sets off at a slant, and veers sideways once the page is moving.
+    (right, down) = (80.0 * rng.float() - 40.0, if rng.below(2) == 0 { -60.0 } else { 60.0 })
+    for (dx, dy) in [(4.0, 1.0), (right, down), (-3.0 * right, down)] {
+      tab.finger_move(label, x + dx, y + dy)
+    }
+
+    tab.finger_up()
+    expect settings(tab, labels) == before
+  }
+
+  expect tab.is_disabled("Undo")
+}
+
+test "a tap and a sideways drag of a finger set any slider" {
+  set_time_limit(5m)
+  tab = open_on_phone()
+  tab.set_frame_rate(2)
+  for button in screens[each(0..screens.size)] { tab.click(button) }
+  for label in sliders(tab) {
+    shown = tab.attribute(label, "aria-valuetext")
+    (x, y) = touch(tab, label, 0.9)
+    tab.finger_up()
+    tapped = tab.attribute(label, "aria-valuetext")
+    _ = touch(tab, label, 0.9)
+    tab.finger_move(label, x / 3.0, y + 5.0)
+    expect shown != tapped and tab.attribute(label, "aria-valuetext") != tapped
+    tab.finger_up()
+  }
 }
