@@ -3,7 +3,7 @@
 label { margin: 0; font-weight: 400 }
 
 .speed { flex: 0 1 26rem; min-width: 0 }
-[type=range] { flex: 1; width: 0; min-width: 0; margin: 0; --primary: var(--gold); --primary-text: var(--primary) }
+.speed-slider { flex: 1; width: 0; min-width: 0; margin: 0; --primary: var(--gold); --primary-text: var(--primary) }
 [type=number], select { width: 5rem }
 
 /* A typed speed can bring the words in the middle of a press, which mustn't move the buttons below. */

@@ -5,6 +5,7 @@ import ../plan { GearNumber, Plan, Speed, highest_speed, lowest_speed }
 import ../player
 import ../words
 import ../workshop
+import ./fields { Track }
 
 pub view Cruising() {
   fn set_speed(speed: Speed) { player.change_plan(it => it.speed = speed) }
@@ -15,14 +16,14 @@ pub view Cruising() {
     // A finger can't find each of the slider's notches, so the speed can be typed too.
     <div class="speed">
       <label for="speed">"Speed"</label>
-      <input
-        type="range"
+      <Track
+        class="speed-slider"
         aria-label="Speed slider"
         aria-valuetext="{player.plan.speed} km/h"
         min={lowest_speed}
         max={highest_speed}
-        value={player.plan.speed}
-        on.input={set_speed(value)}
+        amount={player.plan.speed}
+        on.slide={set_speed(value)}
       />
       <input
         type="number"

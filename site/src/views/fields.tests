@@ -14,7 +14,9 @@ fn open_on_phone() -> BrowserTab {
 
 // Puts a finger so far along a slider, and gives that point.
 fn touch(tab: BrowserTab, slider: Str, share: F64) -> (F64, F64) {
+  tab.hover(slider)
   box = tab.bounding_box(slider)
+  tab.scroll_by(slider, 0.0, box.y - 400.0)
   (x, y) = (share * box.width, box.height / 2.0)
   tab.finger_down(slider, x, y)
   (x, y)
@@ -129,4 +131,31 @@ test "a tap and a sideways drag of a finger set any slider" {
     expect shown != tapped and tab.attribute(label, "aria-valuetext") != tapped
     tab.finger_up()
   }
+}
+
+test "a drag past the end leaves a slider there, though it was there before the finger landed" {
+  set_time_limit(2m)
+  tab = open_on_phone()
+  tab.click("Pipes")
+  tab.type("Muffler", "100")
+  (x, y) = touch(tab, "Muffler", 0.88)
+  tab.finger_move("Muffler", x + 90.0, y)
+  tab.finger_up()
+  expect tab.value("Muffler") == "100"
+}
+
+test "the mouse and the keys set a slider at once, even after a scroll from it" {
+  set_time_limit(2m)
+  tab = open_on_phone()
+  tab.click("Pipes")
+  scroll_from(tab, "Muffler")
+  tab.press_in("Muffler", "right")
+  expect tab.attribute("Muffler", "aria-valuetext") == "26%"
+  box = tab.bounding_box("Muffler")
+  tab.point_at("Muffler", box.width / 2.0, box.height / 2.0)
+  tab.pointer_down()
+  expect tab.attribute("Muffler", "aria-valuetext") == "50%"
+  tab.point_at("Muffler", box.width + 20.0, -100.0)
+  expect tab.attribute("Muffler", "aria-valuetext") == "100%"
+  tab.pointer_up()
 }

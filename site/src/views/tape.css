@@ -16,14 +16,14 @@ svg { height: 9rem }
 .mark, .playhead { position: absolute; inset-block: 0 }
 .mark { top: 1.2rem; padding: 0.1rem 0.3rem; border-left: 1px solid #fff2; font-size: 0.75rem }
 .passing { display: flex; align-items: end; border-color: #ffd27d80; color: var(--gold) }
-.playhead { width: 2px; background: white }
+.playhead { width: 2px; background: white; pointer-events: none }
 
 .numbers { position: absolute; inset: 0.1rem 0 auto; container-type: inline-size; color: var(--muted-foreground); font-size: 0.75rem; --room: 1em }
 .numbers, .earlier { display: flex }
 .earlier { flex: none; min-width: min(var(--mark) - var(--room) / 2, 100cqw - var(--numbers-left) * var(--room) - 0.2rem) }
 .shift { flex: none; width: var(--room); text-align: center }
 
-input { position: absolute; inset: 0 -8px; width: auto; max-width: none; height: 100%; margin: 0; opacity: 0; cursor: ew-resize }
+.unseen { position: absolute; inset: 0 -8px; width: auto; max-width: none; height: 100%; margin: 0; opacity: 0; cursor: ew-resize }
 
 .key { display: flex; flex-wrap: wrap; gap: 0 1.25rem; margin: -0.25rem 0 0; color: var(--muted-foreground); font-size: 0.75rem }
 .as-heard { color: var(--gold) }

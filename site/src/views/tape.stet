@@ -7,6 +7,7 @@ import ../trip { Heard, Trip, end_time, passing_time, semitones }
 import ../wav
 import ../words
 import ../workshop
+import ./fields { Track }
 
 // The drawing has 100 units for each second.
 const width = 100.0 * end_time
@@ -169,14 +170,14 @@ view Scale(pitches: Pitches) {
 view Playhead() {
   live tenths = (player.time * 10.0).round().to_int_clamped()
 
-  <input
-    type="range"
+  <Track
+    class="unseen"
     aria-label="Time"
     aria-valuetext="{player.time.to_fixed(1)} seconds"
     min="0"
     max={end_time * 10.0}
-    value={@tenths}
-    on.input={player.seek(F64(value) / 10.0)}
+    amount={@tenths}
+    on.slide={player.seek(F64(value) / 10.0)}
   />
   <span class="playhead" style.left="{percent(player.time)}%"></span>
 }
