@@ -3,7 +3,7 @@
 import { runInPage } from "./support/chromium.mjs";
 
 async function changeAndWatch() {
-  const { expect, press, recordingAfter, until } = await import("/support/controls.mjs");
+  const { choose, expect, press, recordingAfter, saveRecording, slide, until } = await import("/support/controls.mjs");
   const { rate } = await import("/support/speakers.mjs");
   const { expectBlends, expectOnly, isRecorded, pause, samples, setOff } = await import("/support/drives.mjs");
   const { devTools } = await import("/support/outside.mjs");
@@ -23,21 +23,39 @@ async function changeAndWatch() {
     return longest;
   }
 
-  await press("Steady");
-  const v12 = await recordingAfter(() => press("V12"));
-  const thunder = await recordingAfter(() => press("Cross-plane V8"));
-  await devTools("Emulation.setCPUThrottlingRate", { rate: 4 });
+  // There's one of each kind of change, each made on top of the last.
+  const changes = {
+    "another engine": () => press("V12"),
+    "another gear": () => choose("gear", 5),
+    "a pipe": () => slide("Left tailpipe", 100),
+    "another distance": () => slide("From the road", 30),
+    "another run": () => press("Flat out"),
+  };
 
-  const drive = await setOff(thunder);
-  await drive.reach(2);
-  await press("V12");
-  const hold = await longestHold(drive);
-  const end = drive.soundTime();
-  await pause();
-  expect(hold < 0.2, `The picture stood still for ${hold.toFixed(2)} s.`);
-  const [start] = expectBlends(drive, [thunder, v12], end);
-  expectOnly(drive, v12, start + rate / 2, samples(end), "the V12");
-  return `The picture stood still for ${hold.toFixed(2)} s at most.`;
+  const slowDown = (rate) => devTools("Emulation.setCPUThrottlingRate", { rate });
+  const report = [];
+  await press("Pipes");
+  let before = await recordingAfter(() => press("Steady"));
+  for (const [name, change] of Object.entries(changes)) {
+    slide("Time", 0);
+    const drive = await setOff(before);
+    await slowDown(4);
+    await drive.reach(2);
+    await change();
+    const hold = await longestHold(drive);
+    await slowDown(1);
+    const end = drive.soundTime();
+    await pause();
+    report.push(`After ${name}, the picture stood still for ${hold.toFixed(2)} s at most.`);
+    expect(hold < 0.2, report.at(-1));
+
+    const after = await saveRecording();
+    const [start] = expectBlends(drive, [before, after], end);
+    expectOnly(drive, after, start + rate / 2, samples(end), `the recording with ${name}`);
+    before = after;
+  }
+
+  return report.join("\n");
 }
 
 console.log(await runInPage(changeAndWatch));
