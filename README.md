@@ -88,7 +88,8 @@ What's proved holds for every engine and setting. One gap is common to all these
 **A change during a drive never stops the car or leaves a gap, and you end up hearing just what Save recording gives.**
 - Proved, of the mixing alone: a blend of two sounds is the first until it begins, and the second from half a second later, sample for sample (blend.stet).
 - Only tested: that a change brings a blend, from what you were hearing to your latest choice, at the right moment of the drive and with no gap or click. So is the car's keeping going, and the half second itself: its 71%, and that a loud one sags and isn't clipped.
-- The new sound usually begins to come in under a second after a change. A slow or busy device takes longer, and its picture can stand still for over half a second before it catches up. The scripts don't check that speed, since they hold the audio if a recording is late.
+- The new sound usually begins to come in under a second after a change. A slow or busy device takes longer. The scripts don't check that speed, since they hold the audio if a recording is late.
+- Only tested: with the processor slowed four times, the picture never stands still for 0.2 s while the new sound is made and blended in. It can at the press itself.
 
 **When you choose another engine, the one that you worked on is in the garage or Not kept, or you're told that it isn't.**
 - Proved: before a choice replaces your engine, the page has found it in the browser's storage, or has shown a notice. An unchanged classic or surprise needs neither (garage.stet). The compiler lets only a choice, a link and the workshop's edits load an engine (app.stet).
@@ -99,7 +100,7 @@ What's proved holds for every engine and setting. One gap is common to all these
 - Proved, of a list of engines once it's been read: keeping one drops nothing else, readable or not, and scrapping one drops only that one. Making room in Not kept never drops what can't be read (row.stet).
 - Only tested: reading that list from storage, even from damaged text, and writing all of it back. Tests damage each character of an engine in turn, and cut a list short at every length.
 
-The rest isn't proved. Page tests work the controls and read back the figures and drawings. They can't hear, so six scripts measure what the built page sends to Chromium's speakers, on the real clock. The sound has been checked by measurement, and not yet by ear.
+The rest isn't proved. Page tests work the controls and read back the figures and drawings. They can't hear, so scripts measure what the built page sends to Chromium's speakers, on the real clock. The sound has been checked by measurement, and not yet by ear.
 
 | Script | What it checks |
 |-|-|
@@ -107,6 +108,8 @@ The rest isn't proved. Page tests work the controls and read back the figures an
 | test/timing.mjs | The sound and the picture agree after a slow start, a pause, a move along the tape, a stall, and a change of engine or of run. |
 | test/blend.mjs | After a change of engine or gear, a drag, or two changes in a row, every sample is a recording or a blend, and the firing rates are right. |
 | test/latest.mjs | The latest choice is heard after a pause, a move, the end, a change during a blend, and on a slow device. A blend as the car passes is within the safe level, and a new name changes nothing. |
+| test/frames.mjs | On a slowed processor, the picture keeps moving through each kind of change, and the sound has no gap. |
+| test/scrolling.mjs | A swipe on the tape or the pedal leaves the sound alone. A finger that stops a fling, or joins a scroll, sets nothing. |
 | test/speaker.mjs | The live engine has the right note and a safe level, and only one sound plays at a time. |
 | test/waiting.mjs | The notice comes and goes when the real audio is held up, at the start or later, in a drive or live. |
 

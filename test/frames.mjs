@@ -10,10 +10,17 @@ async function changeAndWatch() {
 
   const frame = () => new Promise(requestAnimationFrame).then(() => performance.now() / 1000);
 
-  // The longest time between two frames, from just after a change until its blend is over.
+  let isRecording = false;
+  const { postMessage } = Worker.prototype;
+  Worker.prototype.postMessage = function (...job) {
+    isRecording = true;
+    postMessage.apply(this, job);
+  };
+
+  // The longest time between two frames, from when a change's recording is begun until its blend is over.
   async function longestHold(drive) {
-    await until("the change is drawn", () => !isRecorded());
-    await frame();
+    isRecording = false;
+    await until("the recording is begun", () => isRecording);
     let [last, longest, end] = [await frame(), 0, 12];
     while (drive.soundTime() < end) {
       const now = await frame();

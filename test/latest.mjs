@@ -89,7 +89,7 @@ async function interruptAndListen() {
 
   async function onASlowDevice() {
     const drive = await changeAt(0.5, "V12");
-    speakers.delays.secondsToCopy = 0.2;
+    speakers.delays.secondsToCopy = 0.1;
     await until("the recording is ready", isRecorded);
     speakers.delays.secondsToCopy = 0;
     const end = drive.soundTime() + 2;

@@ -17,7 +17,7 @@ import ./workshop
 with AudioClock = BrowserAudioClock {}
 
 // No recorded sample above half of full scale is handed to the browser, whatever a handler does.
-claim before speaker.fill_channel(_, _, samples) {
+claim before speaker.fill_channel(_, _, samples, _) {
   every sample in samples { sample.abs() <= 0.5 }
 }
 

@@ -4,7 +4,7 @@ import ./crank { sample_rate }
 import ./level { Level, ceiling }
 import ./recording { Recording }
 
-const blend_samples = sample_rate / 2
+pub const blend_samples = sample_rate / 2
 
 // It's `from` until the sample `start`, and `to` from half a second after that. A blend that would
 // outlast the recordings is cut short with them.

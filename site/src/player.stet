@@ -93,8 +93,10 @@ task keep_recording {
   // A slider that's being dragged shouldn't start a recording at every notch.
   await sleep(120ms)
   made = await make_recording()
+
+  // No other sound of a drive can begin during the blend's waits, since there's no recording yet.
+  if @playing_since is not none { await speaker.blend_into(made) }
   @recording = made
-  if @playing_since is not none { speaker.blend_into(made) }
 }
 
 // It's of the engine and the plan as they are at the call, whatever changes during the wait.

@@ -42,8 +42,12 @@ pub fn record(engine: Engine, plan: Plan) -> Recording {
 // The loudest level in each of so many equal parts of a channel, as a share of the ceiling.
 pub fn outline(levels: [Level], parts: Int) -> List<F64> {
   List.filled_by(parts, part => {
-    stretch = levels[part * levels.size / parts..(part + 1) * levels.size / parts]
-    peak(stretch.map(level => F64(level))) / F64(ceiling)
+    var most = 0
+    for level in levels[part * levels.size / parts..(part + 1) * levels.size / parts] {
+      most = max(most, Int(level).abs())
+    }
+
+    F64(most) / F64(ceiling)
   })
 }
 

@@ -4,7 +4,7 @@ import browser
 import sound
 import worker { Kept }
 import ./bench { Bench }
-import ./blend { blend }
+import ./blend { blend, blend_samples }
 import ./crank { sample_rate }
 import ./level { for_speaker }
 import ./recording { Recording }
@@ -16,12 +16,21 @@ const fade_seconds = 0.015
 // the sample. So each is started this many seconds ahead.
 pub const start_delay = 0.02
 
+// After this much copying, the picture gets a turn.
+const longest_work = 20ms
+
 // A recording, and the browser's copy of it.
 data Track { recording: Recording, buffer: AudioBuffer }
 
-// A source that plays a recording from the sample `from`. The recording's first sample falls at
-// `origin` on the audio clock, which is in samples too.
-data Playing { recording: Recording, source: AudioBufferSourceNode, from: Int, origin: Int }
+// A source that plays a recording through a fader, from the sample `from`. The recording's first
+// sample falls at `origin` on the audio clock, which is in samples too.
+data Playing {
+  recording: Recording,
+  source: AudioBufferSourceNode,
+  fader: GainNode,
+  from: Int,
+  origin: Int,
+}
 
 var audio: AudioContext? = none
 var cued: Track? = none
@@ -73,67 +82,100 @@ fn output_latency() -> F64 {
 
 // Makes a recording ready for `play_from`.
 pub fn cue(recording: Recording) {
-  claim before to_buffer(_, copied) { copied == recording }
+  claim before copy_stretch(_, copied, _, _) { copied == recording }
 
   if @cued is some(track) and track.recording == recording { return }
-  @cued = Track { recording, buffer: to_buffer(@audio else return, recording) }
+  buffer = (@audio else return).create_buffer(2, recording.left.size, sample_rate)
+  copy_stretch(buffer, recording, 0, recording.left.size)
+  @cued = Track { recording, buffer }
 }
 
-fn to_buffer(context: AudioContext, recording: Recording) -> AudioBuffer {
+// Copies so many samples to the same place in the buffer, or as many as there are.
+fn copy_stretch(buffer: AudioBuffer, recording: Recording, from: Size, count: Size) {
+  require from <= recording.left.size
+
   // The browser plays channel 0 on the left, and channel 1 on the right.
-  claim before fill_channel(_, channel, samples) {
+  claim before fill_channel(_, channel, samples, start) {
     levels = if channel == 0 { recording.left } else { recording.right }
-    samples.size == levels.size and every at, level in levels { samples[at] == for_speaker(level) }
+    start == from
+      and samples.size == min(count, levels.size - from)
+      and every at, sample in samples { sample == for_speaker(levels[from + at]) }
   }
 
-  buffer = context.create_buffer(2, recording.left.size, sample_rate)
-  fill_channel(buffer, 0, recording.left.map(for_speaker))
-  fill_channel(buffer, 1, recording.right.map(for_speaker))
-  buffer
+  end = min(from + count, recording.left.size)
+  fill_channel(buffer, 0, recording.left[from..end].map(for_speaker), from)
+  fill_channel(buffer, 1, recording.right[from..end].map(for_speaker), from)
 }
 
 // Claims name this, since they can't name the browser's own method.
-fn fill_channel(buffer: AudioBuffer, channel: Int, samples: List<F32>) {
-  buffer.copy_to_channel(samples, channel)
+fn fill_channel(buffer: AudioBuffer, channel: Int, samples: List<F32>, start: Size) {
+  buffer.copy_to_channel(samples, channel, start)
 }
 
 // The sound begins after `start_delay`.
 pub fn play_from(seconds: F64) {
   (some(context), some(track)) = (@audio, @cued) else return
   source = AudioBufferSourceNode(context, buffer: track.buffer)
-  plug_in(context, source, delay: start_delay)
+  output = plug_in(context, source, delay: start_delay)
   (from, begins) = (in_samples(seconds), in_samples(context.current_time + start_delay))
   source.start(in_seconds(begins), in_seconds(from))
-  @playing = Playing { recording: track.recording, source, from, origin: begins - from }
+  @playing = Playing {
+    recording: track.recording,
+    source,
+    fader: output,
+    from,
+    origin: begins - from,
+  }
 }
 
-// Blends the recording that's playing into this one, at the same moment of the drive.
+// Blends the recording that's playing into this one, at the same moment of the drive. All at once,
+// that would freeze the picture on a slow device, so it's copied in pieces and mixed in a worker.
 pub fn blend_into(recording: Recording) {
+  buffer = (@audio else return).create_buffer(2, recording.left.size, sample_rate)
+  var rested = Clock.monotonic()
+  for from in 0..recording.left.size by sample_rate {
+    copy_stretch(buffer, recording, from, sample_rate)
+    if Clock.monotonic() - rested > longest_work {
+      await sleep(1ms)
+      rested = Clock.monotonic()
+    }
+  }
+
   // A blend takes a moment to work out. If that makes it miss its start, it's given more notice.
   var notice = 0.15
-  while not try_blend(recording, notice) { notice *= 2.0 }
+  while not await try_blend(recording, buffer, notice) { notice *= 2.0 }
 }
 
-// Returns false, and leaves the sound as it was, if `notice` seconds weren't enough.
-fn try_blend(recording: Recording, notice: F64) -> Bool {
-  claim before to_buffer(_, copied) { blend(to: recording) returned copied }
+// Writes the blend's half second over the recording's buffer, and plays on from there. It returns
+// false, and leaves the sound as it was, if `notice` seconds weren't enough. A later try begins
+// later, so it writes over whatever of this one it would play.
+fn try_blend(recording: Recording, buffer: AudioBuffer, notice: F64) -> Bool {
+  claim before copy_stretch(_, copied, _, _) { blend_in_worker(to: recording) returned copied }
 
-  (some(context), some(output), some(current)) = (@audio, @fader, @playing) else return true
+  (some(context), some(current)) = (@audio, @playing) else return true
 
   // The last blend's source may not have begun yet, and the one before it would play on till then.
   from = max(in_samples(context.current_time + notice) - current.origin, current.from)
   if from >= recording.left.size { return true }
-  mix = blend(current.recording, recording, from)
-  source = AudioBufferSourceNode(context, buffer: to_buffer(context, mix))
+  mix = await blend_in_worker(current.recording, recording, from)
+  copy_stretch(buffer, mix, from, blend_samples)
   begins = in_seconds(current.origin + from)
   if begins < context.current_time + start_delay { return false }
 
-  // The mix takes over on the very sample at which the old source stops.
-  source.connect(output)
+  // The mix takes over on the very sample at which the old source stops. If the drive has been
+  // stopped meanwhile, its fader keeps the mix from being heard.
+  source = AudioBufferSourceNode(context, buffer: buffer)
+  source.connect(current.fader)
   current.source.stop(begins)
   source.start(begins, in_seconds(from))
-  @playing = Playing { recording: mix, source, from, origin: current.origin }
+  @playing = Playing { ..current, recording: mix, source, from }
   true
+}
+
+fn blend_in_worker(from: Recording, to: Recording, start: Size) -> Recording {
+  require start <= from.left.size == to.left.size
+
+  await worker.run(() => blend(from, to, start)) else blend(from, to, start)
 }
 
 fn in_samples(seconds: F64) -> Int { (seconds * F64(sample_rate)).round().to_int_clamped() }
@@ -144,7 +186,7 @@ fn in_seconds(samples: Int) -> F64 { F64(samples) / F64(sample_rate) }
 pub fn play_bench(bench: Bench) -> Kept<Bench>? {
   context = try @audio
   (node, kept) = try await sound.keep(context, () => copy bench, Bench.fill)
-  plug_in(context, node)
+  _ = plug_in(context, node)
   kept
 }
 
@@ -156,11 +198,12 @@ pub fn hush() {
   output.gain.set_target_at_time(0, context.current_time, fade_seconds)
 }
 
-fn plug_in(context: AudioContext, source: AudioNode, delay: F64 = 0.0) {
+fn plug_in(context: AudioContext, source: AudioNode, delay: F64 = 0.0) -> GainNode {
   if @fader is some(previous) { previous.disconnect() }
   next = GainNode(context, gain: 0)
   next.gain.set_target_at_time(1, context.current_time + delay, fade_seconds)
   source.connect(next)
   next.connect(context.destination)
   @fader = next
+  next
 }

@@ -12,6 +12,11 @@ export let context;
 // A script can make these as long as they are for Bluetooth headphones, or on a slow phone.
 export const delays = { secondsToWake: 0, secondsToEar: 0, secondsToCopy: 0 };
 
+function spin(seconds) {
+  const end = performance.now() + 1000 * seconds;
+  while (performance.now() < end);
+}
+
 window.AudioContext = class extends AudioContext {
   #inlet = new GainNode(this, { channelCount: 2, channelCountMode: "explicit" });
 
@@ -41,10 +46,13 @@ window.AudioContext = class extends AudioContext {
     return delays.secondsToEar;
   }
 
-  createBuffer(...size) {
-    const end = performance.now() + 1000 * delays.secondsToCopy;
-    while (performance.now() < end);
-    return super.createBuffer(...size);
+  // If Chromium is suspended in the middle of a batch of samples, its clock counts the rest though
+  // they're never played, and a blend then begins out of step. So this waits for a batch to end.
+  suspend() {
+    const [clock, start] = [this.currentTime, performance.now()];
+    while (clock > 0 && this.currentTime === clock && performance.now() < start + 100);
+    spin(0.002);
+    return super.suspend();
   }
 
   async resume() {
@@ -52,6 +60,12 @@ window.AudioContext = class extends AudioContext {
     await new Promise((resolve) => setTimeout(resolve, 1000 * delays.secondsToWake));
     await super.resume();
   }
+};
+
+const { copyToChannel } = AudioBuffer.prototype;
+AudioBuffer.prototype.copyToChannel = function (...what) {
+  spin(delays.secondsToCopy);
+  copyToChannel.apply(this, what);
 };
 
 // Lets so many seconds be played, and gives the time in samples at their end.
