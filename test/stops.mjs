@@ -11,6 +11,11 @@ async function stopAndListen() {
   const report = [];
   const loudest = (from, to) => Math.max(...played.map((ear) => peak(ear.subarray(from, to))));
 
+  function isHeard(level) {
+    const now = samples(speakers.context?.currentTime ?? 0);
+    return loudest(Math.max(now - samples(0.1), 0), now) > level;
+  }
+
   // The first sample from this one on that begins a millisecond of silence.
   function silenceAfter(start, end) {
     let at = start;
@@ -45,10 +50,7 @@ async function stopAndListen() {
 
   async function runLive() {
     if (!button("Switch off")) await press("Run it live");
-    await until("the engine is heard", () => {
-      const now = samples(speakers.context.currentTime);
-      return loudest(now - samples(0.1), now) > 0.05;
-    });
+    await until("the engine is heard", () => isHeard(0.05));
     await listenFor(0.5);
   }
 
@@ -56,14 +58,58 @@ async function stopAndListen() {
   await press("V12");
   await until("the recording is ready", isRecorded);
 
-  await runLive();
-  await expectFade("Switch off", () => press("Switch off"));
-  await runLive();
-  await expectFade("Drive past", () => press("Drive past"));
-  await drive();
-  await expectFade("Run it live", () => press("Run it live"));
-  await drive();
-  await expectFade("a move along the tape", () => slide("Time", 20));
+  // With the speakers held, the blend is sure to come as the car passes.
+  async function blend() {
+    await drive();
+    await speakers.context.suspend();
+    slide("From the road", 21 - document.querySelector('[aria-label="From the road"]').value);
+    await new Promise(requestAnimationFrame);
+    await until("the recording is ready", isRecorded);
+    await speakers.context.resume();
+    await listenFor(0.2);
+  }
+
+  const isOn = () => button("Pause") || button("Switch off");
+  const toggle = (on, off) => (button(off) ?? button(on)).click();
+  const sounds = { "a drive": drive, "a blend": blend, "the live engine": runLive };
+
+  // These are all that a person can do to the sound. Each stops whatever is being heard.
+  const stops = {
+    "the first button": () => toggle("Drive past", "Pause"),
+    "the live button": () => toggle("Run it live", "Switch off"),
+    "a move along the tape": () => slide("Time", 20),
+    "a move to the end": () => slide("Time", 130),
+    "going to another tab": async () => {
+      Object.defineProperty(document, "visibilityState", { value: "hidden", configurable: true });
+      Object.defineProperty(document, "hidden", { value: true, configurable: true });
+      document.dispatchEvent(new Event("visibilitychange", { bubbles: true }));
+      await until("the page falls silent", () => !isOn());
+      delete document.visibilityState;
+      delete document.hidden;
+    },
+  };
+
+  // A second press comes while the first one's fade is under way.
+  for (const name of ["the first button", "the live button"]) {
+    stops[`${name}, twice`] = async () => {
+      stops[name]();
+      await new Promise((resolve) => setTimeout(resolve, 5));
+      stops[name]();
+    };
+  }
+
+  for (const [sound, start] of Object.entries(sounds)) {
+    for (const [name, stop] of Object.entries(stops)) {
+      await start();
+      await expectFade(`${name} in ${sound}`, stop);
+
+      // Whatever the buttons say is on has to be heard, and nothing else.
+      if (isOn()) await until(`the sound follows ${name} in ${sound}`, () => isHeard(0.001));
+      expect(isOn() || !isHeard(0), `After ${name} in ${sound}, something is still heard.`);
+    }
+  }
+
+  expect(loudest(0) <= 0.5, `The sound reached ${loudest(0)} of full scale, which is above the safe level.`);
   return report.join("\n");
 }
 
