@@ -21,6 +21,7 @@ It's written in Stet, whose pages are experimental. It has been tried only in Ch
   - If the two are the same for that half second, there's nothing to blend, and the sound doesn't swell. Two that are only alike can swell or partly cancel, as when you go from Steady to Braking or move a few meters.
   - A change during a blend starts another, from whatever is being heard, so you end up with your latest choice. If the drive ends first, it just ends.
   - Starting, carrying on after a pause and moving along the tape play only your latest choice, with no blend, and the car waits for its recording. So does a change while the audio has yet to start. A new name doesn't touch the sound.
+- Whatever you stop fades out, in about a twentieth of a second. One sound plays at a time, so the next waits for that.
 - The tape's summary says how far the pitch that you hear, revs included, falls or rises from 7 s to 9 s. Its pitch lines are scaled to the run, in semitones from the pitch that the driver hears at 8 s. Each gear change's number is the gear entered, and moves aside only as far as it must to clear its neighbors and the tape's end.
 - In the workshop, drag cylinders round the dial, stretch the pipes and set the gears. **Run it live** to hear each change as you make it, with the car standing, whatever the run. That needs https, or your own machine.
 - A finger sets a slider by a tap or a sideways drag. One that scrolls the page, or stops it scrolling, sets nothing. The dial doesn't scroll, so a cylinder can be dragged any way.
@@ -73,6 +74,10 @@ What's proved holds for every engine and setting. One gap is common to all these
 - Only tested: that the browser is told to play one sound at a time, and no louder than it was made. So are the WAV's header, and that there's any sound at all.
 - How loud that level is in your ears depends on your volume control.
 
+**No stop that you ask for cuts the sound dead.**
+- Checked on every call: a sound is plugged in only once the last has been unplugged (speaker.stet).
+- Only tested: that each way to stop a drive, a blend or the live engine takes at least 5 ms and under 0.2 s, and that the next sound follows it.
+
 **The recording follows the driver.**
 - Proved: each sample of the sound at the car is made at the driver's engine speed and throttle for that instant (recording.stet).
 - Only tested: the pitch that comes of it, through every gear change, and the travel delay, the wall's echo and the falling pitch, against figures worked out by hand. So is the live engine's following its pedal. Between two of the driver's steps, the engine speed is proved to lie between theirs, but its exact value and the throttle are only tested.
@@ -111,6 +116,7 @@ The rest isn't proved. Page tests work the controls and read back the figures an
 | test/frames.mjs | On a slowed processor, the picture keeps moving through each kind of change, and the sound has no gap. |
 | test/scrolling.mjs | A swipe on the tape or the pedal leaves the sound alone. A finger that stops a fling, or joins a scroll, sets nothing. |
 | test/speaker.mjs | The live engine has the right note and a safe level, and only one sound plays at a time. |
+| test/stops.mjs | Every way to stop every sound fades it out, with silence before the next. |
 | test/waiting.mjs | The notice comes and goes when the real audio is held up, at the start or later, in a drive or live. |
 
 To check all of this, run:

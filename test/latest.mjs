@@ -98,6 +98,24 @@ async function interruptAndListen() {
     expectBlends(drive, [thunder, v12], end);
   }
 
+  // The live engine is the same in both ears, and no drive is.
+  async function liveBeforeTheBlend() {
+    await changeAt(0.5, "V12");
+    const { copyToChannel } = AudioBuffer.prototype;
+    speakers.delays.secondsToCopy = 0.05;
+    AudioBuffer.prototype.copyToChannel = function (...what) {
+      AudioBuffer.prototype.copyToChannel = copyToChannel;
+      setTimeout(() => button("Run it live").click());
+      copyToChannel.apply(this, what);
+    };
+    await until("the engine is live and the recording is ready", () => button("Switch off") && isRecorded());
+    speakers.delays.secondsToCopy = 0;
+    const end = await listenFor(1.5);
+    const [left, right] = played.map((ear) => ear.subarray(end - rate, end));
+    expect(left.every((sample, at) => sample === right[at]), "A late blend was heard with the live engine.");
+    await press("Switch off");
+  }
+
   async function asTheCarPasses() {
     slide("Time", 65);
     const drive = await setOff(thunder, 6.5);
@@ -127,6 +145,7 @@ async function interruptAndListen() {
     atTheEnd,
     duringABlend,
     onASlowDevice,
+    liveBeforeTheBlend,
     asTheCarPasses,
     aNewName,
   ];

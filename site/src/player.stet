@@ -105,14 +105,16 @@ pub fn make_recording() -> Recording {
   await worker.run(() => record(engine, planned)) else record(engine, planned)
 }
 
-// The car waits for the latest recording before it sets off, or goes on from another place on the
-// tape. After that, no change stops it.
+// The car waits for the latest recording, and for the last sound to die away, before it sets off or
+// goes on from another place on the tape. After that, no change stops it.
 task drive {
   run while @mode == :driving
   restart on @seek_count
 
-  await until @recording is not none or @time >= end_time
-  if @recording is some(recording) {
+  // This takes a moment, which may as well be spent during the fade.
+  if @recording is some(recording) { speaker.cue(recording) }
+  await until (@recording is not none and speaker.is_free) or @time >= end_time
+  if @time < end_time and @recording is some(recording) {
     speaker.cue(recording)
     await play_to_the_end()
   }
@@ -175,11 +177,12 @@ task spin_flywheel {
   }
 }
 
-task sound_the_bench {
-  run while @mode == :revving
+// A bench stops dead when the task that keeps it ends, so this lasts until it has died away.
+task keep_the_bench {
+  run while @mode == :revving or speaker.is_playing_bench
 
-  on_exit(speaker.hush)
-  var running = await speaker.play_bench(Bench(@unnamed, @standing_car)) else {
+  on_exit(speaker.forget_bench)
+  var running = await speaker.cue_bench(Bench(@unnamed, @standing_car)) else {
     toasts.show("The engine can't run live here. That needs a page served by https.", kind: :error)
     @mode = :silent
     return
@@ -190,6 +193,15 @@ task sound_the_bench {
     await running.run((edit bench) => bench.follow(engine, standing))
     await until @unnamed != engine or @standing_car != standing
   }
+}
+
+task sound_the_bench {
+  run while @mode == :revving
+
+  await until speaker.is_bench_ready and speaker.is_free
+  on_exit(speaker.hush)
+  speaker.play_bench()
+  await until @mode != :revving
 }
 
 task fall_silent_when_hidden {

@@ -359,3 +359,19 @@ test "a pause clears the notice, and no number of tries moves the car in silence
 
   expect tab.value("Time") == "0"
 }
+
+test "the next sound waits under a tenth of a second for the last to die away" {
+  set_time_limit(2m)
+  tab = steady_drive(10)
+  if each(true, false) {
+    tab.click("Run it live")
+    pass(500ms)
+    tab.click("Drive past")
+  } else {
+    tab.type("Time", "0")
+  }
+
+  tab.set_frame_rate(50)
+  for _ in 0..30 { wait(10ms) }
+  expect tab.value("Time") == "2"
+}

@@ -9,8 +9,13 @@ import ./crank { sample_rate }
 import ./level { for_speaker }
 import ./recording { Recording }
 
-// Starting and stopping over a few milliseconds avoids a click.
-const fade_seconds = 0.015
+// Starting and stopping over a few milliseconds avoids a click. In each of these times, a fade goes
+// about two thirds of the way that's left.
+const fade_in_seconds = 0.015
+const fade_out_seconds = 0.005
+
+// By then a sound is about a three-thousandth of what it was.
+const seconds_to_die_away = 0.04
 
 // A source that's told to start at once doesn't say when it did, and a blend has to know that to
 // the sample. So each is started this many seconds ahead.
@@ -35,7 +40,14 @@ data Playing {
 var audio: AudioContext? = none
 var cued: Track? = none
 var playing: Playing? = none
+
+var cued_bench: AudioNode? = none
+pub live is_bench_ready = @cued_bench is not none
+
+// These last until the sound has died away, and only then may the next begin.
 var fader: GainNode? = none
+pub var is_playing_bench = false
+pub live is_free = @fader is none
 
 // A browser allows sound only after a click or a key press, so call this in a handler. It returns
 // false if the browser has no sound.
@@ -112,11 +124,11 @@ fn fill_channel(buffer: AudioBuffer, channel: Int, samples: List<F32>, start: Si
   buffer.copy_to_channel(samples, channel, start)
 }
 
-// The sound begins after `start_delay`.
+// The speaker has to be free. The sound begins after `start_delay`.
 pub fn play_from(seconds: F64) {
   (some(context), some(track)) = (@audio, @cued) else return
   source = AudioBufferSourceNode(context, buffer: track.buffer)
-  output = plug_in(context, source, delay: start_delay)
+  output = plug_in(context, source)
   (from, begins) = (in_samples(seconds), in_samples(context.current_time + start_delay))
   source.start(in_seconds(begins), in_seconds(from))
   @playing = Playing {
@@ -182,26 +194,54 @@ fn in_samples(seconds: F64) -> Int { (seconds * F64(sample_rate)).round().to_int
 
 fn in_seconds(samples: Int) -> F64 { F64(samples) / F64(sample_rate) }
 
-// Plays a bench for as long as the caller keeps the result, through which it can be changed.
-pub fn play_bench(bench: Bench) -> Kept<Bench>? {
-  context = try @audio
-  (node, kept) = try await sound.keep(context, () => copy bench, Bench.fill)
-  _ = plug_in(context, node)
+// Makes a bench ready for `play_bench`. It lasts as long as the caller keeps the result, through
+// which it can be changed.
+pub fn cue_bench(bench: Bench) -> Kept<Bench>? {
+  (node, kept) = try await sound.keep(try @audio, () => copy bench, Bench.fill)
+  @cued_bench = node
   kept
 }
 
-pub fn hush() {
+pub fn forget_bench() { @cued_bench = none }
+
+// The speaker has to be free.
+pub fn play_bench() {
+  (some(context), some(node)) = (@audio, @cued_bench) else return
+  _ = plug_in(context, node)
+  @is_playing_bench = true
+}
+
+// Fades out what's playing, and then unplugs it.
+pub action hush() {
+  skip if running
+
   (some(context), some(output)) = (@audio, @fader) else return
 
   // A fade-in that's still to come would bring the sound back.
   output.gain.cancel_scheduled_values(context.current_time)
-  output.gain.set_target_at_time(0, context.current_time, fade_seconds)
+  output.gain.set_target_at_time(0, context.current_time, fade_out_seconds)
+
+  // If the audio stalls, so does the fade.
+  gone = AudioClock.now() + seconds_to_die_away
+  loop {
+    left = (1000.0 * (gone - AudioClock.now())).round().to_int_clamped()
+    if left <= 0 { break }
+    await sleep(Duration.from_ms(left))
+  }
+
+  output.disconnect()
+  @fader = none
+  @playing = none
+  @is_playing_bench = false
 }
 
-fn plug_in(context: AudioContext, source: AudioNode, delay: F64 = 0.0) -> GainNode {
-  if @fader is some(previous) { previous.disconnect() }
+fn plug_in(context: AudioContext, source: AudioNode) -> GainNode {
+  if not @is_free {
+    panic("a sound is plugged in only once the last has died away")
+  }
+
   next = GainNode(context, gain: 0)
-  next.gain.set_target_at_time(1, context.current_time + delay, fade_seconds)
+  next.gain.set_target_at_time(1, context.current_time + start_delay, fade_in_seconds)
   source.connect(next)
   next.connect(context.destination)
   @fader = next
