@@ -11,6 +11,11 @@ const types = { ".html": "text/html", ".js": "text/javascript", ".mjs": "text/ja
 
 // The page can also import the files in this folder, from /support/, and ask for what outside.mjs offers.
 async function serve(site, outside) {
+  let fault;
+  const held = [];
+  outside.setFault = (next) => (fault = next);
+  outside.release = () => held.splice(0).forEach((carryOn) => carryOn());
+
   const server = createServer(async (request, response) => {
     const path = request.url === "/" ? "/index.html" : new URL(request.url, "file:").pathname;
     if (request.method === "POST") {
@@ -19,8 +24,14 @@ async function serve(site, outside) {
       return response.end();
     }
 
-    const folder = path.startsWith("/support/") ? dirname(import.meta.dirname) : site;
-    const body = await readFile(join(folder, path)).catch(() => null);
+    const isSupport = path.startsWith("/support/");
+    if (!isSupport) {
+      if (fault === "hang") await new Promise((carryOn) => held.push(carryOn));
+      if (fault === "drop") return request.socket.destroy();
+      if (typeof fault === "number") return response.writeHead(fault).end();
+    }
+
+    const body = await readFile(join(isSupport ? dirname(import.meta.dirname) : site, path)).catch(() => null);
     response.writeHead(body ? 200 : 404, { "content-type": types[extname(path)] ?? "text/plain" });
     response.end(body);
   });
@@ -44,8 +55,8 @@ function connect(browser) {
     });
 }
 
-// Runs a function inside the page, and gives its result.
-export async function runInPage(steps) {
+// Calls a function inside the page, and gives its result.
+export async function runInPage(steps, ...values) {
   const outside = {};
   const server = await serve(process.env.SITE, outside);
   const profile = await mkdtemp(join(tmpdir(), "engine-"));
@@ -62,7 +73,8 @@ export async function runInPage(steps) {
     const { sessionId } = await send("Target.attachToTarget", { targetId, flatten: true });
     outside.devTools = (method, params) => send(method, params, sessionId);
     await send("Page.navigate", { url: `http://127.0.0.1:${server.address().port}/` }, sessionId);
-    const call = { expression: `(${steps})()`, awaitPromise: true, returnByValue: true, userGesture: true };
+    const expression = `(${steps})(...${JSON.stringify(values)})`;
+    const call = { expression, awaitPromise: true, returnByValue: true, userGesture: true };
     const { result, exceptionDetails } = await send("Runtime.evaluate", call, sessionId);
     if (exceptionDetails) throw new Error(exceptionDetails.exception.description);
     return result.value;

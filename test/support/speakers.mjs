@@ -26,12 +26,17 @@ window.AudioContext = class extends AudioContext {
   constructor(options) {
     super(options);
     context = this;
+
+    // Its clock starts from 0.
+    for (const ear of played) ear.fill(0);
+    playedCount = 0;
   }
 
   async #tap() {
     await this.audioWorklet.addModule("/support/tap.mjs");
     const tap = new AudioWorkletNode(this, "tap");
     tap.port.onmessage = ({ data: { start, channels } }) => {
+      if (context !== this) return;
       channels.forEach((block, channel) => played[channel].set(block, start));
       playedCount = start + 128;
     };

@@ -1,0 +1,38 @@
+#!/usr/bin/env node
+// Has the server fail the built page, and then recover. Each case gets a page of its own.
+import { runInPage } from "./support/chromium.mjs";
+
+async function failsAndRecovers(fault) {
+  const { press, until } = await import("/support/controls.mjs");
+  const { isRecorded } = await import("/support/drives.mjs");
+  const { expectDrive, expectFailure, expectLive } = await import("/support/loading.mjs");
+  const { setFault } = await import("/support/outside.mjs");
+
+  await until("the page is ready", isRecorded);
+  await setFault(fault);
+  await press("Run it live");
+  await expectFailure();
+  await setFault();
+  await press("Run it live");
+  await expectLive();
+  await expectDrive();
+}
+
+async function hangsAndAnswers(isSwitchedOff) {
+  const { press, until } = await import("/support/controls.mjs");
+  const { isRecorded } = await import("/support/drives.mjs");
+  const { expectLive, expectSilence, expectWaiting } = await import("/support/loading.mjs");
+  const { release, setFault } = await import("/support/outside.mjs");
+
+  await until("the page is ready", isRecorded);
+  await setFault("hang");
+  await expectWaiting("Run it live");
+  if (isSwitchedOff) await press("Switch off");
+  await setFault();
+  await release();
+  await (isSwitchedOff ? expectSilence() : expectLive());
+}
+
+for (const fault of ["drop", 404]) await runInPage(failsAndRecovers, fault);
+for (const isSwitchedOff of [false, true]) await runInPage(hangsAndAnswers, isSwitchedOff);
+console.log("The page always said why it was silent, and a later try always worked.");
