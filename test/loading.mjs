@@ -33,6 +33,18 @@ async function hangsAndAnswers(isSwitchedOff) {
   await (isSwitchedOff ? expectSilence() : expectLive());
 }
 
+async function hasNoHttps() {
+  const { press, until } = await import("/support/controls.mjs");
+  const { says } = await import("/support/loading.mjs");
+
+  // This is what a page finds on plain http, when it's not on your own machine.
+  Object.defineProperty(window, "isSecureContext", { value: false });
+  delete BaseAudioContext.prototype.audioWorklet;
+  await press("Run it live");
+  await until("https is blamed", () => says("https") && !says("try again") && says("Run it live"));
+}
+
 for (const fault of ["drop", 404]) await runInPage(failsAndRecovers, fault);
 for (const isSwitchedOff of [false, true]) await runInPage(hangsAndAnswers, isSwitchedOff);
-console.log("The page always said why it was silent, and a later try always worked.");
+await runInPage(hasNoHttps);
+console.log("The page always said why it was silent.");

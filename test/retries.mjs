@@ -1,0 +1,65 @@
+#!/usr/bin/env node
+// Lets the built page's loads end badly in every way, and expects the next try to work.
+import { runInPage } from "./support/chromium.mjs";
+
+// However the earlier tries ended, and whether or not anyone was still waiting for them, a try works
+// once the server answers.
+async function triesAgain(history) {
+  const { button, press, until } = await import("/support/controls.mjs");
+  const { isRecorded } = await import("/support/drives.mjs");
+  const { expectDrive, expectLive, isHeard, sleep } = await import("/support/loading.mjs");
+  const { release, setFault } = await import("/support/outside.mjs");
+
+  await press("Steady");
+  await sleep(0.2);
+  await until("the page is ready", isRecorded);
+  for (const { leave, ending } of history) {
+    await setFault("hang");
+    await press("Run it live");
+    await sleep(0.3);
+    if (leave) await press(leave);
+    if (leave === "Drive past") await until("the drive is heard", isHeard);
+    if (ending !== "hang") await setFault(ending).then(release);
+    await sleep(0.3);
+    await until("the try is over", () => button("Run it live"));
+  }
+
+  await setFault();
+  await press("Run it live");
+  await sleep(0.5);
+  await expectLive();
+  await expectDrive();
+
+  // What has loaded once needs no server.
+  await setFault("drop");
+  await press("Run it live");
+  await expectLive();
+}
+
+// The recording is made by a script that has to load too. Stopping it halfway makes it load afresh.
+async function recorderHangs() {
+  const { press, until } = await import("/support/controls.mjs");
+  const { isRecorded } = await import("/support/drives.mjs");
+  const { expectWaiting, isHeard, says, sleep } = await import("/support/loading.mjs");
+  const { setFault } = await import("/support/outside.mjs");
+
+  await until("the page is ready", isRecorded);
+  await setFault("hang");
+  await press("V12");
+  await sleep(0.25);
+  await press("Steady");
+  await expectWaiting("Drive past");
+  await press("Pause");
+  await until("a pause removes the notice", () => !says("waiting"));
+  await setFault();
+  await press("Drive past");
+  await until("the drive is heard, with no notice", () => isHeard() && !says("waiting"));
+}
+
+// A try is waited for, or left by one of two buttons. Its request then fails, or is never answered.
+const tries = ["Switch off", "Drive past"].flatMap((leave) => ["drop", "hang"].map((ending) => ({ leave, ending })));
+const histories = [...tries.map((one) => [one]), [{ ending: 503 }, ...tries, { ending: "drop" }]];
+
+for (const history of histories) await runInPage(triesAgain, history);
+await runInPage(recorderHangs);
+console.log("A later try always worked.");
