@@ -24,9 +24,10 @@ It's written in Stet, whose pages are experimental. It has been tried only in Ch
 - Whatever you stop fades out, in about a twentieth of a second. One sound plays at a time, so the next waits for that.
 - The tape's summary says how far the pitch that you hear, revs included, falls or rises from 7 s to 9 s. Its pitch lines are scaled to the run, in semitones from the pitch that the driver hears at 8 s. Each gear change's number is the gear entered, and moves aside only as far as it must to clear its neighbors and the tape's end.
 - In the workshop, drag cylinders round the dial, stretch the pipes and set the gears. **Run it live** to hear each change as you make it, with the car standing, whatever the run. That needs https, or your own machine.
+  - The live engine is loaded at the first press. If that fails, a notice says so, and the next press tries again.
 - A finger sets a slider by a tap or a sideways drag. One that scrolls the page, or stops it scrolling, sets nothing. The dial doesn't scroll, so a cylinder can be dragged any way.
 - Cylinders that share an angle fire together and have no order. They're listed by number, and dragging one past another never nudges their angles. The drawing joins them, as in 1+2-3+4, and marks their beat ×2.
-- If the browser's audio stands still for three seconds, in a drive or live, a notice says that the sound is waiting. Time that the car spends waiting for a recording doesn't count. The car waits too, and never drives in silence. The notice goes when the sound runs, or when you stop it.
+- If the browser's audio stands still for three seconds, in a drive or live, a notice says that the sound is waiting. So it does if the live engine, or the script that makes a drive's recording, has been loading for that long. Time spent making a recording doesn't count. The car waits too, and never drives in silence. The notice goes when the sound runs, or when you stop it.
 - **Save recording** gives 13 seconds of stereo WAV. Except for Flat out, its name adds the run and the speed used. **Save drawing** gives the firing rhythm as an SVG.
 - The browser remembers the engine that you're working on. **Keep it** puts it in your garage. Undo takes back a change or a choice, until you reload or make a change in another tab.
 - When you choose another engine, yours goes to the row **Not kept**, unless it's an unchanged classic, an unchanged surprise or in the garage. If the row can't be saved, the choice goes ahead, and a notice says that only Undo has the old engine.
@@ -78,6 +79,10 @@ What's proved holds for every engine and setting. One gap is common to all these
 - Checked on every call: a sound is plugged in only once the last has been unplugged (speaker.stet).
 - Only tested: that each way to stop a drive, a blend or the live engine takes at least 5 ms and under 0.2 s, and that the next sound follows it.
 
+**A failure to load never stops a later try from working, and you're told why it's silent.**
+- Only tested: with a server that drops the connection, answers with an error or hangs, whether or not you're still waiting by then. A page without https is only imitated.
+- If the recordings' script fails to load, the page makes them itself, and the picture stands still meanwhile. If a request for it hangs, Chromium can hold the next one back for 20 s.
+
 **The recording follows the driver.**
 - Proved: each sample of the sound at the car is made at the driver's engine speed and throttle for that instant (recording.stet).
 - Only tested: the pitch that comes of it, through every gear change, and the travel delay, the wall's echo and the falling pitch, against figures worked out by hand. So is the live engine's following its pedal. Between two of the driver's steps, the engine speed is proved to lie between theirs, but its exact value and the throttle are only tested.
@@ -117,6 +122,8 @@ The rest isn't proved. Page tests work the controls and read back the figures an
 | test/scrolling.mjs | A swipe on the tape or the pedal leaves the sound alone. A finger that stops a fling, or joins a scroll, sets nothing. |
 | test/speaker.mjs | The live engine has the right note and a safe level, and only one sound plays at a time. |
 | test/stops.mjs | Every way to stop every sound fades it out, with silence before the next. |
+| test/loading.mjs | The right notice comes when the live engine fails to load, hangs or lacks https. |
+| test/retries.mjs | A try works once the server answers, however the earlier ones ended. |
 | test/waiting.mjs | The notice comes and goes when the real audio is held up, at the start or later, in a drive or live. |
 
 To check all of this, run:

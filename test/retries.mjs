@@ -41,8 +41,11 @@ async function recorderHangs() {
   const { press, until } = await import("/support/controls.mjs");
   const { isRecorded } = await import("/support/drives.mjs");
   const { expectWaiting, isHeard, says, sleep } = await import("/support/loading.mjs");
-  const { setFault } = await import("/support/outside.mjs");
+  const { devTools, setFault } = await import("/support/outside.mjs");
 
+  // Chromium's cache would have the second request wait 20 s for the first.
+  await devTools("Network.enable");
+  await devTools("Network.setCacheDisabled", { cacheDisabled: true });
   await until("the page is ready", isRecorded);
   await setFault("hang");
   await press("V12");

@@ -7,7 +7,7 @@ async function holdAndWatch() {
   const speakers = await import("/support/speakers.mjs");
   const { delays, listenFor, peak, played, rate } = speakers;
 
-  const hasNotice = () => document.body.innerText.includes("The sound is waiting");
+  const hasNotice = () => document.body.innerText.includes("The sound is waiting for the browser or the speakers.");
   const playhead = () => parseFloat(document.querySelector(".playhead").style.left);
   const report = [];
 

@@ -41,9 +41,20 @@ pub live trip = Trip(@unnamed, @plan)
 pub live shown_trip = if @mode == :revving { @trip.standing() } else { @trip }
 pub live car = if @mode == :revving { @standing_car } else { @trip.car(@time) }
 
-// How long the audio has stood still while there was something for it to play.
+// The recordings are made by a script that has to be loaded, and so is the live engine's sound.
+var is_loading_recorder = false
+var recorder_tries = 0
+
+live is_loading = match @mode {
+  :silent => false
+  :driving => @is_loading_recorder and @playing_since is none
+  :revving => not speaker.is_bench_ready
+}
+
+// How long the sound has been loading, or the audio has stood still with something to play.
 var stalled_for = 0s
 live has_sound_to_play = @mode == :revving or @recording is not none or @playing_since is not none
+pub var is_slow_to_load = false
 pub live is_waiting_for_audio = @stalled_for >= 3s
 
 // Starts a mode, or falls silent if it's already on.
@@ -58,6 +69,7 @@ pub fn toggle(wanted: Mode) {
   }
 
   @mode = wanted
+  if wanted == :driving and @is_loading_recorder { @recorder_tries += 1 }
   if @time >= end_time { @time = 0.0 }
   if wanted == :revving {
     @time = 0.0
@@ -83,7 +95,7 @@ pub action blip() {
 }
 
 task keep_recording {
-  restart on @unnamed, @plan
+  restart on @unnamed, @plan, @recorder_tries
 
   @recording = none
 
@@ -92,11 +104,19 @@ task keep_recording {
 
   // A slider that's being dragged shouldn't start a recording at every notch.
   await sleep(120ms)
+  await load_recorder()
   made = await make_recording()
 
   // No other sound of a drive can begin during the blend's waits, since there's no recording yet.
   if @playing_since is not none { await speaker.blend_into(made) }
   @recording = made
+}
+
+// An empty job tells a worker that's still loading from one that's at work.
+fn load_recorder() {
+  on_exit(() => @is_loading_recorder = false)
+  @is_loading_recorder = true
+  _ = await worker.run(() => true)
 }
 
 // It's of the engine and the plan as they are at the call, whatever changes during the wait.
@@ -154,8 +174,12 @@ task watch_the_audio {
   on_exit(() => @stalled_for = 0s)
   loop {
     (started, clock, had_sound) = (Clock.monotonic(), AudioClock.now(), @has_sound_to_play)
+    was_loading = @is_loading
     await sleep(100ms)
-    if AudioClock.now() != clock {
+    @is_slow_to_load = was_loading and @is_loading
+    if @is_slow_to_load {
+      @stalled_for += Clock.monotonic() - started
+    } else if AudioClock.now() != clock {
       @stalled_for = 0s
     } else if had_sound and @has_sound_to_play {
       @stalled_for += Clock.monotonic() - started
@@ -177,13 +201,30 @@ task spin_flywheel {
   }
 }
 
-// A bench stops dead when the task that keeps it ends, so this lasts until it has died away.
+task sound_the_bench {
+  run while @mode == :revving
+
+  await until speaker.is_bench_ready and speaker.is_free
+  on_exit(() => fade_the_bench())
+  speaker.play_bench()
+  await until @mode != :revving
+}
+
+action fade_the_bench() {
+  restart if running
+
+  speaker.hush()
+  await until speaker.is_free
+}
+
+// A bench stops dead when the task that keeps it ends, so this lasts until it has died away. Tasks
+// are stopped in order, so the fade has begun by the time that this one is checked.
 task keep_the_bench {
-  run while @mode == :revving or speaker.is_playing_bench
+  run while @mode == :revving or fade_the_bench.running
 
   on_exit(speaker.forget_bench)
   var running = await speaker.cue_bench(Bench(@unnamed, @standing_car)) else {
-    toasts.show("The engine can't run live here. That needs a page served by https.", kind: :error)
+    toasts.show(why_not_live(), kind: :error)
     @mode = :silent
     return
   }
@@ -195,13 +236,12 @@ task keep_the_bench {
   }
 }
 
-task sound_the_bench {
-  run while @mode == :revving
-
-  await until speaker.is_bench_ready and speaker.is_free
-  on_exit(speaker.hush)
-  speaker.play_bench()
-  await until @mode != :revving
+fn why_not_live() -> Str {
+  if speaker.lacks_https() {
+    "The engine can't run live here. That needs a page served by https."
+  } else {
+    "The live engine couldn't be loaded. Check your connection, and try again."
+  }
 }
 
 task fall_silent_when_hidden {

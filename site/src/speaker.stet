@@ -37,16 +37,20 @@ data Playing {
   origin: Int,
 }
 
+// The bench runs in a script that each context loads once. If that fails, even after everyone has
+// stopped waiting, the context never tries again. So a load is in doubt until it's seen to succeed.
+type BenchScript = untried | in_doubt | loaded
+
 var audio: AudioContext? = none
+var bench_script = BenchScript.untried
 var cued: Track? = none
 var playing: Playing? = none
 
 var cued_bench: AudioNode? = none
 pub live is_bench_ready = @cued_bench is not none
 
-// These last until the sound has died away, and only then may the next begin.
+// This lasts until the sound has died away, and only then may the next begin.
 var fader: GainNode? = none
-pub var is_playing_bench = false
 pub live is_free = @fader is none
 
 // A browser allows sound only after a click or a key press, so call this in a handler. It returns
@@ -65,6 +69,15 @@ action resume(context: AudioContext) {
 
   await context.resume()
 }
+
+action close(context: AudioContext) {
+  overlap if running
+
+  await context.close()
+}
+
+// A browser won't load the bench's script without https, unless the page is on the same machine.
+pub fn lacks_https() -> Bool { not window.is_secure_context }
 
 // The sound's own clock, in seconds. It's a port because a page test can't hurry the real one.
 pub port AudioClock {
@@ -195,9 +208,17 @@ fn in_samples(seconds: F64) -> Int { (seconds * F64(sample_rate)).round().to_int
 fn in_seconds(samples: Int) -> F64 { F64(samples) / F64(sample_rate) }
 
 // Makes a bench ready for `play_bench`. It lasts as long as the caller keeps the result, through
-// which it can be changed.
+// which it can be changed. It's none if the bench's script couldn't be loaded.
 pub fn cue_bench(bench: Bench) -> Kept<Bench>? {
+  if @bench_script == :in_doubt {
+    await until @is_free
+    if @audio.take() is some(context) { close(context) }
+    _ = wake()
+  }
+
+  if @bench_script == :untried { @bench_script = :in_doubt }
   (node, kept) = try await sound.keep(try @audio, () => copy bench, Bench.fill)
+  @bench_script = :loaded
   @cued_bench = node
   kept
 }
@@ -208,7 +229,6 @@ pub fn forget_bench() { @cued_bench = none }
 pub fn play_bench() {
   (some(context), some(node)) = (@audio, @cued_bench) else return
   _ = plug_in(context, node)
-  @is_playing_bench = true
 }
 
 // Fades out what's playing, and then unplugs it.
@@ -232,7 +252,6 @@ pub action hush() {
   output.disconnect()
   @fader = none
   @playing = none
-  @is_playing_bench = false
 }
 
 fn plug_in(context: AudioContext, source: AudioNode) -> GainNode {

@@ -49,7 +49,11 @@ pub view Controls() {
     }
     if player.is_waiting_for_audio {
       <p class="alert warning waiting" role="alert">
-        "The sound is waiting for the browser or the speakers."
+        if player.is_slow_to_load {
+          "The sound is waiting for part of the page to load."
+        } else {
+          "The sound is waiting for the browser or the speakers."
+        }
       </p>
     }
   </div>
