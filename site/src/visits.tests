@@ -30,3 +30,12 @@ pub fn open_with(engine: Engine) -> BrowserTab {
   tab.set_frame_rate(10)
   tab
 }
+
+pub fn open_on_phone() -> BrowserTab {
+  tab = open_blank_tab()
+  tab.add_touch_screen()
+  tab.resize(375, 740)
+  tab.visit("/")
+  tab.set_frame_rate(10)
+  tab
+}

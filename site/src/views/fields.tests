@@ -1,16 +1,8 @@
 import random
-import test_tabs { BrowserTab, css, open_blank_tab, wait }
+import test_tabs { BrowserTab, css, wait }
+import ../visits { open_on_phone }
 
 with test_tabs
-
-fn open_on_phone() -> BrowserTab {
-  tab = open_blank_tab()
-  tab.add_touch_screen()
-  tab.resize(375, 740)
-  tab.visit("/")
-  tab.set_frame_rate(10)
-  tab
-}
 
 // Puts a finger so far along a slider, and gives that point.
 fn touch(tab: BrowserTab, slider: Str, share: F64) -> (F64, F64) {
