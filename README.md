@@ -26,6 +26,7 @@ It's written in Stet, whose pages are experimental. It has been tried only in Ch
 - In the workshop, drag cylinders round the dial, stretch the pipes and set the gears. **Run it live** to hear each change as you make it, with the car standing, whatever the run. That needs https, or your own machine.
   - The live engine is loaded at the first press. If that fails, a notice says so, and the next press tries again.
 - A finger sets a slider by a tap or a sideways drag. One that scrolls the page, or stops it scrolling, sets nothing. The dial doesn't scroll, so a cylinder can be dragged any way.
+- The bar with **Drive past** stays on the screen as you scroll, but never over more than a third of it, notices aside. On a short screen it leaves out the engine's story, and if that's not enough, it scrolls away with the page.
 - Cylinders that share an angle fire together and have no order. They're listed by number, and dragging one past another never nudges their angles. The drawing joins them, as in 1+2-3+4, and marks their beat ×2.
 - If the browser's audio stands still for three seconds, in a drive or live, a notice says that the sound is waiting. So it does if the live engine, or the script that makes a drive's recording, has been loading for that long. Time spent making a recording doesn't count. The car waits too, and never drives in silence. The notice goes when the sound runs, or when you stop it.
 - **Save recording** gives 13 seconds of stereo WAV. Except for Flat out, its name adds the run and the speed used. **Save drawing** gives the firing rhythm as an SVG.

@@ -15,8 +15,8 @@
 .primary { background: var(--orange); color: var(--background) }
 .primary:hover { background: var(--gold) }
 
-.runs { height: 2.75rem }
-.runs button { height: 100% }
+.runs { min-height: 2.75rem }
+.runs button { height: auto }
 
 .story { flex: 1 1 18rem; margin: 0 0 0 0.5rem; color: var(--muted-foreground) }
 .story b { color: var(--foreground) }
@@ -35,7 +35,25 @@
 
 @media (max-width: 40rem) {
   .controls > button { flex: 1 1 40%; min-width: 0 }
-  .runs { flex: 1 1 100%; order: 1; height: 2.25rem }
+  .runs { flex: 1 1 100%; order: 1; min-height: 2.25rem }
   .runs button { flex: 1 }
   .pedal, .waiting { order: 2 }
+}
+
+/* The bar scrolls away where it would cover over a third of the screen. On a touch screen, one row is
+   4rem high, two are 7.25rem and three are 10.5rem. Where it can, it keeps to one row instead. */
+@media (max-height: 22.5rem) {
+  .story { display: none }
+
+  @media (width > 60rem) {
+    .pedal { flex: 1 1 16rem; max-width: 24rem }
+  }
+}
+
+@media (max-height: 12rem), (max-width: 40rem) and (max-height: 21.75rem) {
+  .controls { position: static }
+}
+
+@media (max-width: 60rem) and (max-height: 21.75rem), (max-width: 40rem) and (max-height: 31.5rem) {
+  .controls:has(.pedal) { position: static }
 }

@@ -46,7 +46,7 @@ test "at any width the bar holds its buttons, never stays over a third, and stay
   tab = if each(true, false) { open_on_phone() } else { open_tab("/") }
   tab.set_frame_rate(2)
   if each(true, false) { tab.click("Run it live") } else { tab.type("Name", "W".repeat(28)) }
-  for width in [320, 640, 641, 768, 800, 1024, 1130] {
+  for width in [320, 640, 641, 768, 800, 961, 1130] {
     tab.resize(width, 800)
     strip = tab.bounding_box(css(".runs"))
     expect tab.bounding_boxes(css(".runs button")).all(it => is_inside(it, strip))
