@@ -15,12 +15,13 @@ It's written in Stet, whose pages are experimental. It has been tried only in Ch
   - **Steady** holds one speed, from 20 to 350 km/h, in one gear. The car was moving before the recording began, so it's heard from the start.
   - **Braking** is Steady until 8 s, and then loses 25 km/h each second. The driver changes down once the lower gear would be at 90% of the shift speed or less. A change takes 0.12 s, with a blip, and begins at least half a second after the last. A car that has stopped idles in the gear that it had got to.
 - Auto is the lowest gear that keeps the engine under its shift speed, or else top gear. A lower gear gives way to Auto's, one that the engine lacks to top gear, and too high a speed to top gear's top speed. The page then says what's used and why, and your settings stay. Where the wheels would turn the engine below idle, it idles.
-- The run, its speed and gear, and your distance from the road outlast a reload, and are the same in every tab. They aren't part of the engine, so choosing one, Undo and Redo leave them alone. If any is damaged in storage, all four go back to their defaults.
+- The run, its speed and gear, and your distance from the road outlast a reload, and are the same in every tab. They aren't part of the engine, so choosing one, Undo and Redo leave them alone. A stored setting that's missing, or whose name is damaged, alone goes back to its default. After any other damage, all four do.
 - Change the engine, the run, its settings or your distance during a drive, and the car keeps going. The pictures and readings follow at once. The old sound plays on until the new recording is ready, and then blends into it over half a second, at the same moment of the drive.
-  - Halfway through, each is at 71% of its own strength. If that would take the sound past the safe level, as it can while the car passes, the blend sags just enough to stay within it.
+  - Halfway through, each is at 71% of its own strength. The safe level comes before that, so a loud blend, as when the car passes, sags just enough to stay within it.
   - If the two are the same for that half second, there's nothing to blend, and the sound doesn't swell. Two that are only alike can swell or partly cancel, as when you go from Steady to Braking or move a few meters.
   - A change during a blend starts another, from whatever is being heard, so you end up with your latest choice. If the drive ends first, it just ends.
   - Starting, carrying on after a pause and moving along the tape play only your latest choice, with no blend, and the car waits for its recording. So does a change while the audio has yet to start. A new name doesn't touch the sound.
+- Going to another tab pauses a drive, and switches the live engine off.
 - Whatever you stop fades out, in about a twentieth of a second. One sound plays at a time, so the next waits for that.
 - The tape's summary says how far the pitch that you hear, revs included, falls or rises from 7 s to 9 s. Its pitch lines are scaled to the run, in semitones from the pitch that the driver hears at 8 s. Each gear change's number is the gear entered, and moves aside only as far as it must to clear its neighbors and the tape's end.
 - In the workshop, drag cylinders round the dial, stretch the pipes and set the gears. **Run it live** to hear each change as you make it, with the car standing, whatever the run. That needs https, or your own machine.
@@ -30,10 +31,11 @@ It's written in Stet, whose pages are experimental. It has been tried only in Ch
 - Cylinders that share an angle fire together and have no order. They're listed by number, and dragging one past another never nudges their angles. The drawing joins them, as in 1+2-3+4, and marks their beat ×2.
 - If the browser's audio stands still for three seconds, in a drive or live, a notice says that the sound is waiting. So it does if the live engine, or the script that makes a drive's recording, has been loading for that long. Time spent making a recording doesn't count. The car waits too, and never drives in silence. The notice goes when the sound runs, or when you stop it.
 - **Save recording** gives 13 seconds of stereo WAV. Except for Flat out, its name adds the run and the speed used. **Save drawing** gives the firing rhythm as an SVG.
-- The browser remembers the engine that you're working on. **Keep it** puts it in your garage. Undo takes back a change or a choice, until you reload or make a change in another tab.
+- The browser remembers the engine that you're working on. If that's damaged in storage, it gives way to Rolling Thunder without a notice. **Keep it** puts it in your garage. Undo takes back a change or a choice, until you reload or make a change in another tab.
 - When you choose another engine, yours goes to the row **Not kept**, unless it's an unchanged classic, an unchanged surprise or in the garage. If the row can't be saved, the choice goes ahead, and a notice says that only Undo has the old engine.
   - The row holds the latest five, newest first, and outlasts a reload. One that's already there moves to the front. Undo and Redo never change it.
   - Pressing one puts it in the workshop and leaves it in the row. So if you press the oldest just as a sixth arrives, the next oldest makes room.
+  - Work that you've undone, and the oldest in the row, can go without a notice.
   - An engine leaves the row once the garage has been saved with it.
 - **Copy link** shares an engine, with the run, its settings and your distance. Opening a link first moves your own engine to the garage, unless it's an unchanged classic. If it can't be saved there, the link isn't opened.
   - A link with a setting out of range is refused whole, and one that isn't opened changes no setting.
@@ -75,6 +77,9 @@ What's proved holds for every engine and setting. One gap is common to all these
 - Proved: no sample passes that level in a recording (level.stet), in a recording or a blend as it's handed to the browser (app.stet), or in the live engine (bench.stet). The WAV holds just the recording's samples (wav.stet), and a pipe's echoes stay in range without being clipped (pipe.stet). The compiler lets only speaker.stet use Web Audio. It wouldn't stop an `<audio>` tag, and the page has none.
 - Only tested: that the browser is told to play one sound at a time, and no louder than it was made. So are the WAV's header, and that there's any sound at all.
 - How loud that level is in your ears depends on your volume control.
+
+**Scrolling never changes your engine, your settings or what's playing.**
+- Only tested: a finger scrolls from every slider on the page, and nothing changes, even while it's down.
 
 **No stop that you ask for cuts the sound dead.**
 - Checked on every call: a sound is plugged in only once the last has been unplugged (speaker.stet).
@@ -144,4 +149,4 @@ All of these are in site/src.
 | The page's state | workshop, garage, row, player, pacing, speaker |
 | What's drawn | app, views/, plot, words |
 
-The page uses Stet's look, icons, tabs, toasts, tooltips, shortcuts, sortable and undo. It leaves out data_table, since the lists of cylinders and gears are short forms, with nothing to sort or filter. The notices of waiting audio and unreadable engines aren't toasts, since each has to last as long as its cause.
+The page uses Stet's look, icons, tabs, toasts, tooltips, shortcuts, sortable and undo. It leaves out data_table, since the lists of cylinders and gears are short forms, with nothing to sort or filter. Its sliders are the browser's own, with a finger's first touch held back. widgets/range_slider is for two thumbs. The notices of waiting audio and unreadable engines aren't toasts, since each has to last as long as its cause.

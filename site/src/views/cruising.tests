@@ -199,6 +199,14 @@ test "damaged settings give way to the defaults, and no engine is lost" {
   expect tab.value("Name") == "Vole" and tab.texts(css(".garage [aria-pressed]")) == ["Mole"]
 }
 
+test "a setting that's missing, or whose name is damaged, alone goes back to its default" {
+  tab = open_steady()
+  speed = each("", `"spead":200,`)
+  tab.store(:local, "plan", `{"run":"steady",` + speed + `"gear":3,"setback":30}`)
+  tab.reload()
+  expect settings(tab) == ["Steady", "120", "3", "30"]
+}
+
 test "two tabs share the settings, and each keeps what the other has set" {
   (first, second) = (open_steady(), open_tab("/"))
   first.type("Speed slider", "150")
