@@ -107,7 +107,9 @@ fn output_latency() -> F64 {
 
 // Makes a recording ready for `play_from`.
 pub fn cue(recording: Recording) {
-  claim before copy_stretch(_, copied, _, _) { copied == recording }
+  claim before copy_stretch(_, copied, from, count) {
+    copied == recording and from == 0 and count == recording.left.size
+  }
 
   if @cued is some(track) and track.recording == recording { return }
   buffer = (@audio else return).create_buffer(2, recording.left.size, sample_rate)
@@ -175,7 +177,9 @@ pub fn blend_into(recording: Recording) {
 // false, and leaves the sound as it was, if `notice` seconds weren't enough. A later try begins
 // later, so it writes over whatever of this one it would play.
 fn try_blend(recording: Recording, buffer: AudioBuffer, notice: F64) -> Bool {
-  claim before copy_stretch(_, copied, _, _) { blend_in_worker(to: recording) returned copied }
+  claim before copy_stretch(_, copied, from, count) {
+    count == 22_050 and blend_in_worker(to: recording, start: from) returned copied
+  }
 
   (some(context), some(current)) = (@audio, @playing) else return true
 
@@ -184,12 +188,12 @@ fn try_blend(recording: Recording, buffer: AudioBuffer, notice: F64) -> Bool {
   if from >= recording.left.size { return true }
   mix = await blend_in_worker(current.recording, recording, from)
   copy_stretch(buffer, mix, from, blend_samples)
+  source = AudioBufferSourceNode(context, buffer: buffer)
   begins = in_seconds(current.origin + from)
   if begins < context.current_time + start_delay { return false }
 
   // The mix takes over on the very sample at which the old source stops. If the drive has been
   // stopped meanwhile, its fader keeps the mix from being heard.
-  source = AudioBufferSourceNode(context, buffer: buffer)
   source.connect(current.fader)
   current.source.stop(begins)
   source.start(begins, in_seconds(from))
