@@ -1,15 +1,10 @@
 import test_tabs { BrowserTab, css, wait }
 import ./examples { cruiser, firing_at, thunder }
-import ./visits { FakeAudioClock, open_with }
+import ./visits { FakeAudioClock, open_with, pass }
 
 with test_tabs, AudioClock = FakeAudioClock {}
 
 fn dashboard(tab: BrowserTab) -> List<Text> { tab.texts(css(".dashboard dd")) }
-
-// A fake sees no time pass in a wait during which the page stands still.
-fn pass(time: Duration) {
-  for _ in 0..time.ms() / 100 { wait(100ms) }
-}
 
 test "the car drives past, and is then back on the start line" {
   set_time_limit(2m)

@@ -1,6 +1,6 @@
 // Helpers for the page tests.
 import json
-import test_tabs { BrowserTab, open_blank_tab }
+import test_tabs { BrowserTab, open_blank_tab, wait }
 import ./engine { Engine }
 import ./speaker { AudioClock }
 
@@ -20,6 +20,11 @@ pub FakeAudioClock is AudioClock {
   }
 
   fn latency(self) -> F64 { @seconds_to_ear }
+}
+
+// A fake sees no time pass in a wait during which the page stands still.
+pub fn pass(time: Duration) {
+  for _ in 0..time.ms() / 100 { wait(100ms) }
 }
 
 // Opens the page as if this engine had been left in the workshop.

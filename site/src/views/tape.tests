@@ -6,7 +6,7 @@ import ../gearbox { Gearbox }
 import ../plan { Plan }
 import ../recording { record }
 import ../speaker { AudioClock }
-import ../visits { FakeAudioClock, open_with }
+import ../visits { FakeAudioClock, open_with, pass }
 
 with test_tabs, AudioClock = FakeAudioClock {}
 
@@ -142,7 +142,7 @@ test "moving along the tape during a drive carries on from there" {
   tab.click("Drive past")
   wait(1s)
   tab.type("Time", "110")
-  wait(1s)
+  pass(1s)
   expect tab.is_visible("Pause")
   wait(2s)
   expect tab.is_visible("Drive past") and tab.value("Time") == "0"
@@ -182,6 +182,10 @@ test "a recording that's saved after a blend is the one that's saved after a rel
   wait(1s)
   tab.click("Save recording")
   wait(1s)
+
+  // A tab that's being left can't reach the fake clock, which the drive's fade would read.
+  tab.click("Pause")
+  pass(200ms)
   tab.reload()
   tab.click("Save recording")
   wait(1s)
