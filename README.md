@@ -31,7 +31,8 @@ It's written in Stet, whose pages are experimental. It has been tried only in Ch
 - Cylinders that share an angle fire together and have no order. They're listed by number, and dragging one past another never nudges their angles. The drawing joins them, as in 1+2-3+4, and marks their beat ×2.
 - If the browser's audio stands still for three seconds, in a drive or live, a notice says that the sound is waiting. So it does if the live engine, or the script that makes a drive's recording, has been loading for that long. Time spent making a recording doesn't count. The car waits too, and never drives in silence. The notice goes when the sound runs, or when you stop it.
 - **Save recording** gives 13 seconds of stereo WAV. Except for Flat out, its name adds the run and the speed used. **Save drawing** gives the firing rhythm as an SVG.
-- The browser remembers the engine that you're working on. If that's damaged in storage, it gives way to Rolling Thunder without a notice. **Keep it** puts it in your garage. Undo takes back a change or a choice, until you reload or make a change in another tab.
+- The browser remembers the engine that you're working on. **Keep it** puts it in your garage. Undo takes back a change or a choice, until you reload or make a change in another tab.
+  - If the workshop's engine is damaged in storage, it gives way to Rolling Thunder without a notice.
 - When you choose another engine, yours goes to the row **Not kept**, unless it's an unchanged classic, an unchanged surprise or in the garage. If the row can't be saved, the choice goes ahead, and a notice says that only Undo has the old engine.
   - The row holds the latest five, newest first, and outlasts a reload. One that's already there moves to the front. Undo and Redo never change it.
   - Pressing one puts it in the workshop and leaves it in the row. So if you press the oldest just as a sixth arrives, the next oldest makes room.
