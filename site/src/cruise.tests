@@ -91,7 +91,8 @@ test "the throttle shuts at 8 s, and a blip of 0.12 s brings the revs up to matc
   expect (cars[946].rpm, cars[958].rpm) == (4175, 5367)
 }
 
-// This goes by the ticket's words, in km/h and seconds, and shares nothing with the code.
+// This goes by README.md's rules for Braking, in km/h and seconds, and shares nothing with the
+// code.
 test "any braking car is as a plain model has it" (
   gearbox: Gearbox,
   speed: Speed,

@@ -1,6 +1,6 @@
 // Plain engines for the tests, with numbers that are easy to work with by hand.
 import ./classics { Classic }
-import ./engine { Angle, Cylinder, Engine, Side }
+import ./engine { Angle, Cylinder, Engine, Name, Side }
 import ./gearbox { Gearbox }
 
 // Its cylinders are on the left and the right by turns.
@@ -18,6 +18,8 @@ pub fn firing_at(angles: [Angle]) -> Engine {
     gearbox: Gearbox([120, 80, 60, 50], 6000),
   }
 }
+
+pub fn named(name: Name) -> Engine { Engine { ..firing_at([0]), name } }
 
 // Its one gear holds it at 3,000 rpm and 25 m/s from well before it reaches the listener. Its
 // twelve cylinders then fire 300 times a second, all into the same tailpipe.

@@ -1,12 +1,10 @@
 import json
-import test_tabs { BrowserTab, css, open_tab }
+import test_tabs { open_tab }
 import ./engine { Name }
-import ./examples { firing_at }
-import ./visits { open_with }
+import ./examples { firing_at, named }
+import ./visits { in_garage, open_with, stored_text }
 
 with test_tabs
-
-fn kept(tab: BrowserTab) -> List<Text> { tab.texts(css(".garage [aria-pressed]")) }
 
 test "two engines of one name are both kept, and either can be taken out again" {
   tab = open_tab("/")
@@ -15,7 +13,8 @@ test "two engines of one name are both kept, and either can be taken out again" 
   tab.click("Add a cylinder")
   tab.click("Keep it")
   tab.reload()
-  expect kept(tab) == ["Rolling Thunder", "Rolling Thunder (2)"] and tab.is_visible("9 cylinders")
+  expect in_garage(tab) == ["Rolling Thunder", "Rolling Thunder (2)"]
+    and tab.is_visible("9 cylinders")
   tab.click("Rolling Thunder")
   expect tab.is_visible("8 cylinders")
 }
@@ -28,9 +27,9 @@ test "an engine that's scrapped by mistake can be brought back" {
   }
 
   tab.click("Scrap Old Thumper")
-  expect kept(tab) == ["Grand Duchess"]
+  expect in_garage(tab) == ["Grand Duchess"]
   tab.click("Bring it back")
-  expect kept(tab) == ["Grand Duchess", "Old Thumper"]
+  expect in_garage(tab) == ["Grand Duchess", "Old Thumper"]
 }
 
 test "a double click scraps one engine, and not the one that slides into its place" {
@@ -41,7 +40,7 @@ test "a double click scraps one engine, and not the one that slides into its pla
   }
 
   tab.double_click("Scrap Rolling Thunder")
-  expect kept(tab) == ["Rolling Thunder"]
+  expect in_garage(tab) == ["Rolling Thunder"]
   tab.click("Rolling Thunder")
   expect tab.is_visible("9 cylinders")
 }
@@ -52,13 +51,13 @@ test "a double click on any cross takes that engine, and touches no other" {
 
   // The next engine's cross, or else its name, slides under the pointer.
   var names: List<Name> = ["Mole 1", "Mole 2", "A much longer name", "Vole"]
-  tab.store(:local, "garage", json.encode(names.map(name => Engine { ..firing_at([0]), name })))
+  tab.store(:local, "garage", json.encode(names.map(name => named(name))))
   cross = "Scrap {names.remove(each(0..4))}"
 
   // Pointing needs a layout, and so does sliding.
   tab.point_at(cross, 12.0, 12.0)
   tab.double_click(cross)
-  expect kept(tab).join(", ") == names.join(", ") and tab.value("Name") == "Rolling Thunder"
+  expect in_garage(tab).join(", ") == names.join(", ") and tab.value("Name") == "Rolling Thunder"
 }
 
 test "two tabs share a garage, and neither can undo the other's work" {
@@ -67,7 +66,7 @@ test "two tabs share a garage, and neither can undo the other's work" {
   first.click("Keep it")
   second.type("Name", "Mole")
   second.click("Keep it")
-  expect kept(first) == ["Old Thumper", "Mole"]
+  expect in_garage(first) == ["Old Thumper", "Mole"]
   expect first.value("Name") == "Mole" and first.is_disabled("Undo")
 }
 
@@ -95,7 +94,7 @@ test "a link that's opened in a new tab doesn't destroy the engine that's being 
   tab.type("Name", "Mole")
   tab.click("Add a cylinder")
   open_tab(link_to("Gift")).close()
-  expect tab.value("Name") == "Gift" and kept(tab) == ["Mole"]
+  expect tab.value("Name") == "Gift" and in_garage(tab) == ["Mole"]
   tab.click("Mole")
   expect tab.is_visible("9 cylinders")
 }
@@ -103,9 +102,9 @@ test "a link that's opened in a new tab doesn't destroy the engine that's being 
 test "a link leaves out of the garage a classic, and the very engine that it brings" {
   tab = open_tab(link_to("Gift"))
   tab.visit(link_to("Gift"))
-  expect kept(tab).is_empty()
+  expect in_garage(tab).is_empty()
   tab.visit(link_to("Another"))
-  expect kept(tab) == ["Gift"] and tab.is_visible("Gift has been moved to your garage.")
+  expect in_garage(tab) == ["Gift"] and tab.is_visible("Gift has been moved to your garage.")
 }
 
 test "a link isn't opened if the engine that it would replace can't be saved" {
@@ -155,12 +154,8 @@ test "however links are opened, each engine that one replaced is there afterward
   }
 
   tab.reload()
-  for name in replaced { expect kept(tab).count(label => label == name) == 1 }
+  for name in replaced { expect in_garage(tab).count(label => label == name) == 1 }
 }
-
-fn stored(tab: BrowserTab, key: Str) -> Text { tab.stored(:local, key) else "" }
-
-fn named(name: Name) -> Text { json.encode(Engine { ..firing_at([0]), name }) }
 
 test "a damaged engine is counted and left in storage, and the others are still shown" {
   set_time_limit(2m)
@@ -170,16 +165,17 @@ test "a damaged engine is counted and left in storage, and the others are still 
     tab.click("Keep it")
   }
 
-  damaged = named("Two").replace(`"muffler":20`, `"muffler":101`)
-  tab.store(:local, "garage", stored(tab, "garage").replace(named("Two"), damaged))
+  intact = json.encode(named("Two"))
+  damaged = intact.replace(`"muffler":20`, `"muffler":101`)
+  tab.store(:local, "garage", stored_text(tab, "garage").replace(intact, damaged))
   tab.reload()
-  expect kept(tab) == ["One", "Three"] and tab.is_visible("1 engine couldn't be read.")
+  expect in_garage(tab) == ["One", "Three"] and tab.is_visible("1 engine couldn't be read.")
 
   tab.type("Name", "Four")
   tab.click("Keep it")
   tab.click("Scrap One")
   tab.reload()
-  expect kept(tab) == ["Three", "Four"] and stored(tab, "garage").contains(damaged)
+  expect in_garage(tab) == ["Three", "Four"] and stored_text(tab, "garage").contains(damaged)
 }
 
 type Damage = out_of_range | wrong_kind | stray_letter | lost_quote | lost_start | lost_end
@@ -201,15 +197,15 @@ test "whatever the damage, and wherever it is, it hides no other engine and is n
   tab = open_with(firing_at([0]))
   for at in 0..3 {
     var names: List<Name> = ["One", "Two", "Three"]
-    var texts = names.map(name => named(name))
-    texts[at] = damage.done_to(named(names.remove(at)))
+    var texts = names.map(name => json.encode(named(name)))
+    texts[at] = damage.done_to(json.encode(named(names.remove(at))))
     tab.store(:local, "garage", "[{texts.join(",")}]")
-    expect kept(tab).join(" ") == names.join(" ")
+    expect in_garage(tab).join(" ") == names.join(" ")
 
     tab.click("Keep it")
     tab.click("Scrap {names[0]}")
-    expect kept(tab) == [names[1], "Test"] and tab.is_visible("1 engine couldn't be read.")
-    expect stored(tab, "garage").contains(texts[at])
+    expect in_garage(tab) == [names[1], "Test"] and tab.is_visible("1 engine couldn't be read.")
+    expect stored_text(tab, "garage").contains(texts[at])
   }
 }
 
@@ -223,7 +219,7 @@ test "a garage that can't be read at all says so, and its text outlasts what's k
 
   tab.click("Keep it")
   tab.reload()
-  expect kept(tab) == ["Test"] and tab.is_visible("1 engine couldn't be read.")
+  expect in_garage(tab) == ["Test"] and tab.is_visible("1 engine couldn't be read.")
   tab.click("Scrap Test")
-  expect stored(tab, "garage").contains(text)
+  expect stored_text(tab, "garage").contains(text)
 }

@@ -3,10 +3,9 @@ import random
 import test_tabs { BrowserTab, css, open_tab }
 import ./examples { firing_at }
 import ./link
+import ./visits { in_garage, in_not_kept, stored_text }
 
 with test_tabs
-
-fn not_kept(tab: BrowserTab) -> Text { tab.texts(css(".not-kept button")).join(" ") }
 
 test "an engine that's replaced by a classic outlasts a reload, and leaves the row when it's kept" {
   set_time_limit(2m)
@@ -15,13 +14,13 @@ test "an engine that's replaced by a classic outlasts a reload, and leaves the r
   tab.type("Angle of cylinder 2", "600")
   tab.click("V12")
   tab.reload()
-  expect tab.value("Name") == "Grand Duchess" and not_kept(tab) == "Mine"
+  expect tab.value("Name") == "Grand Duchess" and in_not_kept(tab) == ["Mine"]
   expect tab.is_visible("Not kept") and not tab.is_visible("Your garage")
 
   tab.click("Mine")
-  expect tab.value("Angle of cylinder 2") == "600" and not_kept(tab) == "Mine"
+  expect tab.value("Angle of cylinder 2") == "600" and in_not_kept(tab) == ["Mine"]
   tab.click("Keep it")
-  expect tab.texts(css(".garage [aria-pressed]")) == ["Mine"]
+  expect in_garage(tab) == ["Mine"]
   expect tab.is_visible("Your garage") and not tab.is_visible("Not kept")
 }
 
@@ -36,21 +35,21 @@ test "the row has the latest five, one that's there moves to the front, and Undo
   set_time_limit(2m)
   tab = open_tab("/")
   set_aside(tab, ["A", "B", "C", "D", "E", "F"])
-  expect not_kept(tab) == "F E D C B"
+  expect in_not_kept(tab) == ["F", "E", "D", "C", "B"]
   tab.click("B")
-  expect not_kept(tab) == "F E D C B"
+  expect in_not_kept(tab) == ["F", "E", "D", "C", "B"]
   tab.click("V10")
-  expect not_kept(tab) == "B F E D C"
+  expect in_not_kept(tab) == ["B", "F", "E", "D", "C"]
   tab.click("Undo")
-  expect tab.value("Name") == "B" and not_kept(tab) == "B F E D C"
+  expect tab.value("Name") == "B" and in_not_kept(tab) == ["B", "F", "E", "D", "C"]
   tab.type("Name", "G")
   tab.click("Undo")
   tab.click("Redo")
-  expect tab.value("Name") == "G" and not_kept(tab) == "B F E D C"
+  expect tab.value("Name") == "G" and in_not_kept(tab) == ["B", "F", "E", "D", "C"]
 
   // The one that's pressed stays in the row, even if it's the oldest.
   tab.click("C")
-  expect tab.value("Name") == "C" and not_kept(tab) == "G B F E C"
+  expect tab.value("Name") == "C" and in_not_kept(tab) == ["G", "B", "F", "E", "C"]
 }
 
 test "a surprise goes to the row only once it's been changed, even after a reload or an Undo" {
@@ -67,7 +66,7 @@ test "a surprise goes to the row only once it's been changed, even after a reloa
   tab.type("Name", "Odd")
   tab.reload()
   tab.click("V-twin")
-  expect tab.is_visible("Not kept") and not_kept(tab) == "Odd"
+  expect tab.is_visible("Not kept") and in_not_kept(tab) == ["Odd"]
 }
 
 test "an engine that's in the garage stays out of the row, until it's changed" {
@@ -77,14 +76,14 @@ test "an engine that's in the garage stays out of the row, until it's changed" {
   tab.click("Keep it")
   tab.reload()
   tab.click("V12")
-  expect not_kept(tab) == ""
+  expect in_not_kept(tab).is_empty()
   for cylinders in ["Add a cylinder", "Remove a cylinder"] {
     tab.click(css(".garage [aria-pressed]"))
     tab.click(cylinders)
   }
 
   tab.click("Surprise me")
-  expect not_kept(tab) == "Mine Mine (2)"
+  expect in_not_kept(tab) == ["Mine", "Mine (2)"]
 }
 
 test "an engine leaves the row when it's brought back to the garage, or a link moves it there" {
@@ -93,11 +92,11 @@ test "an engine leaves the row when it's brought back to the garage, or a link m
   set_aside(tab, ["Mole"])
   tab.type("Name", "Vole")
   for button in ["Keep it", "Scrap Vole", "Mole"] { tab.click(button) }
-  expect not_kept(tab) == "Vole Mole"
+  expect in_not_kept(tab) == ["Vole", "Mole"]
   tab.click("Bring it back")
-  expect not_kept(tab) == "Mole"
+  expect in_not_kept(tab) == ["Mole"]
   tab.visit("/?engine={link.encode(firing_at([0]))}")
-  expect not_kept(tab) == "" and tab.texts(css(".garage [aria-pressed]")) == ["Vole", "Mole"]
+  expect in_not_kept(tab).is_empty() and in_garage(tab) == ["Vole", "Mole"]
 }
 
 test "if the row can't be saved, the choice goes ahead, and only Undo has the old engine" {
@@ -109,7 +108,7 @@ test "if the row can't be saved, the choice goes ahead, and only Undo has the ol
   // A garage that couldn't be saved is no safer.
   if each(false, true) { tab.click("Keep it") }
   tab.click("V12")
-  expect tab.value("Name") == "Grand Duchess" and not_kept(tab) == ""
+  expect tab.value("Name") == "Grand Duchess" and in_not_kept(tab).is_empty()
   expect tab.is_visible("“Not kept” couldn't be saved, so only Undo has Mine.")
   tab.click("Undo")
   expect tab.value("Name") == "Mine"
@@ -125,7 +124,7 @@ test "an engine stays in the row if the garage can't save it" {
   tab.click("V12")
   expect not tab.has_text(css("main"), "only Undo has")
   tab.reload()
-  expect not_kept(tab) == "Mine"
+  expect in_not_kept(tab) == ["Mine"]
 }
 
 test "what can't be read in the row is reported, takes no place, and is never pushed out" {
@@ -139,8 +138,9 @@ test "what can't be read in the row is reported, takes no place, and is never pu
   expect tab.is_visible(notice)
   set_aside(tab, ["A", "B", "C", "D", "E", "F"])
   tab.reload()
-  expect not_kept(tab) == "F E D C B" and tab.is_visible("1 engine couldn't be read.")
-  expect (tab.stored(:local, "not-kept") else "").contains(damaged[1..])
+  expect in_not_kept(tab) == ["F", "E", "D", "C", "B"]
+    and tab.is_visible("1 engine couldn't be read.")
+  expect stored_text(tab, "not-kept").contains(damaged[1..])
 }
 
 test "two tabs share the row, and neither drops what the other has put there" {
@@ -151,7 +151,7 @@ test "two tabs share the row, and neither drops what the other has put there" {
   set_aside(first, ["C"])
   second.click("B")
   first.click("Keep it")
-  expect not_kept(first) == "C A" and not_kept(second) == "C A"
+  expect in_not_kept(first) == ["C", "A"] and in_not_kept(second) == ["C", "A"]
 }
 
 type Step = keep_it | scrap | undo | reload | fill_storage | free_storage | nothing
@@ -164,7 +164,7 @@ fn click_if_there(tab: BrowserTab, target: Str) -> ignorable Bool {
 }
 
 fn is_stored(tab: BrowserTab, key: Str, name: Str) -> Bool {
-  (tab.stored(:local, key) else "").contains(`"name":` + json.quote(name))
+  stored_text(tab, key).contains(`"name":` + json.quote(name))
 }
 
 test "whatever came before, a choice leaves my engine in one of the rows, or says that it hasn't" {

@@ -1,10 +1,8 @@
 import test_tabs { BrowserTab, css, wait }
 import ./examples { cruiser, firing_at, thunder }
-import ./visits { FakeAudioClock, open_with, pass }
+import ./visits { FakeAudioClock, dashboard, open_with, pass }
 
 with test_tabs, AudioClock = FakeAudioClock {}
-
-fn dashboard(tab: BrowserTab) -> List<Text> { tab.texts(css(".dashboard dd")) }
 
 test "the car drives past, and is then back on the start line" {
   set_time_limit(2m)

@@ -1,7 +1,4 @@
-import ./engine { Name }
-import ./examples { firing_at }
-
-fn named(name: Name) -> Engine { Engine { ..firing_at([0]), name } }
+import ./examples { named }
 
 test "any list of engines is read, and written back the same" (engines: List<Engine>) {
   row = Row.read(json.encode(engines))

@@ -1,6 +1,6 @@
 // Helpers for the page tests.
 import json
-import test_tabs { BrowserTab, open_blank_tab, wait }
+import test_tabs { BrowserTab, css, open_blank_tab, wait }
 import ./engine { Engine }
 import ./speaker { AudioClock }
 
@@ -44,3 +44,13 @@ pub fn open_on_phone() -> BrowserTab {
   tab.set_frame_rate(10)
   tab
 }
+
+// The engine speed, the gear and the road speed.
+pub fn dashboard(tab: BrowserTab) -> List<Text> { tab.texts(css(".dashboard dd")) }
+
+// The names of the engines that each row shows.
+pub fn in_garage(tab: BrowserTab) -> List<Text> { tab.texts(css(".garage [aria-pressed]")) }
+
+pub fn in_not_kept(tab: BrowserTab) -> List<Text> { tab.texts(css(".not-kept button")) }
+
+pub fn stored_text(tab: BrowserTab, key: Str) -> Text { tab.stored(:local, key) else "" }

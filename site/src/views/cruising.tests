@@ -1,6 +1,7 @@
 import test_tabs { BrowserTab, css, open_tab, wait }
 import ../examples { firing_at, thunder }
 import ../link
+import ../visits { dashboard, in_garage }
 
 with test_tabs
 
@@ -9,8 +10,6 @@ fn open_steady() -> BrowserTab {
   tab.click("Steady")
   tab
 }
-
-fn dashboard(tab: BrowserTab) -> Text { tab.texts(css(".dashboard dd")).join(", ") }
 
 fn explained(tab: BrowserTab) -> Text { tab.texts(css(".instead")).join("") }
 
@@ -35,7 +34,7 @@ test "Steady is at first 120 km/h in Auto, from start to end" {
   expect tab.is_visible("The car starts 267 m up the road.") and explained(tab) == ""
   for tenths in ["0", "80", "130"] {
     tab.type("Time", tenths)
-    expect dashboard(tab) == "6,000 rpm, 3 of 5, 120 km/h"
+    expect dashboard(tab) == ["6,000 rpm", "3 of 5", "120 km/h"]
   }
 }
 
@@ -53,7 +52,7 @@ test "a gear that can't be used gives way, the page says why, and the setting st
     (120, "Auto", "6,000 rpm, 3 of 5, 120 km/h", ""),
   ] {
     ask_for(tab, speed, gear)
-    expect dashboard(tab) == shown and explained(tab) == why
+    expect dashboard(tab).join(", ") == shown and explained(tab) == why
     expect tab.value("Gear") == if gear == "Auto" { "" } else { gear }
   }
 }
@@ -62,32 +61,32 @@ test "only the gears limit the speed, and the setting stays for the next engine"
   set_time_limit(2m)
   tab = open_steady()
   tab.type("Speed slider", "300")
-  expect dashboard(tab) == "6,200 rpm, 5 of 5, 201 km/h"
+  expect dashboard(tab) == ["6,200 rpm", "5 of 5", "201 km/h"]
   expect explained(tab) == "The gears allow no more than 201 km/h, so that's its speed."
   expect tab.is_disabled("Undo")
 
   tab.click("V12")
-  expect dashboard(tab) == "8,500 rpm, 6 of 6, 255 km/h" and tab.value("Speed") == "300"
+  expect dashboard(tab) == ["8,500 rpm", "6 of 6", "255 km/h"] and tab.value("Speed") == "300"
   expect tab.count(css(".not-kept")) == 0
 
   tab.click("Undo")
   tab.click("Gears")
   tab.type("Gear 5", "20")
-  expect dashboard(tab) == "5,000 rpm, 5 of 5, 300 km/h" and explained(tab) == ""
+  expect dashboard(tab) == ["5,000 rpm", "5 of 5", "300 km/h"] and explained(tab) == ""
   expect tab.is_visible("The car starts 667 m up the road.")
   expect tab.texts(css(".hearing dd"))[0] == "2.57 s late"
 
   tab.click("Undo")
   tab.type("Speed slider", "150")
   tab.click("Redo")
-  expect dashboard(tab) == "5,500 rpm, 4 of 5, 150 km/h" and tab.value("Gear 5") == "20"
+  expect dashboard(tab) == ["5,500 rpm", "4 of 5", "150 km/h"] and tab.value("Gear 5") == "20"
 }
 
 test "a typed speed that's out of range, or isn't whole, isn't taken" {
   tab = open_steady()
   tab.type("Speed", each("19", "351", "99.5", ""))
   tab.press("enter")
-  expect dashboard(tab) == "6,000 rpm, 3 of 5, 120 km/h"
+  expect dashboard(tab) == ["6,000 rpm", "3 of 5", "120 km/h"]
 }
 
 test "the speed and the gear are both explained, if neither can be used" {
@@ -112,7 +111,7 @@ test "an explanation that comes doesn't move what's below it" {
   expect tab.bounding_box(css(".cruising")).height == room
 }
 
-fn settings(tab: BrowserTab) -> List<Text> {
+fn run_settings(tab: BrowserTab) -> List<Text> {
   tab.texts(css(".runs [aria-pressed=true]"))
     + ["Speed", "Gear", "From the road"].map(label => tab.value(label))
 }
@@ -130,7 +129,7 @@ fn open_chosen() -> BrowserTab {
 test "the run, its settings and the distance outlast a reload" {
   tab = open_chosen()
   tab.reload()
-  expect settings(tab) == chosen
+  expect run_settings(tab) == chosen
 }
 
 test "a friend who opens the link hears the same recording" {
@@ -141,7 +140,7 @@ test "a friend who opens the link hears the same recording" {
   friend = open_tab("/?{query}", browser: "friend")
   friend.reload()
   for listener in [tab, friend] {
-    expect settings(listener) == chosen
+    expect run_settings(listener) == chosen
     listener.click("Save recording")
     wait(1s)
     expect listener.downloads().map(file => file.name) == ["rolling-thunder-braking-150.wav"]
@@ -156,7 +155,7 @@ test "an old link opens Flat out at 10 m" {
   tab.visit("/?engine={link.encode(firing_at([0]))}")
   expect tab.value("Name") == "Test" and tab.texts(css(".runs [aria-pressed=true]")) == ["Flat out"]
   tab.click("Steady")
-  expect settings(tab) == ["Steady", "120", "", "10"]
+  expect run_settings(tab) == ["Steady", "120", "", "10"]
 }
 
 test "a link that isn't opened changes neither the engine nor a setting" {
@@ -172,7 +171,7 @@ test "a link that isn't opened changes neither the engine nor a setting" {
   tab.type("Name", "Mole")
   tab.set_storage_full(is_full)
   tab.visit("/?{query}")
-  expect tab.is_visible(notice) and tab.value("Name") == "Mole" and settings(tab) == chosen
+  expect tab.is_visible(notice) and tab.value("Name") == "Mole" and run_settings(tab) == chosen
   expect tab.stored(:local, "garage") is none
 }
 
@@ -195,8 +194,8 @@ test "damaged settings give way to the defaults, and no engine is lost" {
   expect tab.texts(css(".runs [aria-pressed=true]")) == ["Flat out"]
   tab.click("Steady")
   tab.reload()
-  expect settings(tab) == ["Steady", "120", "", "10"]
-  expect tab.value("Name") == "Vole" and tab.texts(css(".garage [aria-pressed]")) == ["Mole"]
+  expect run_settings(tab) == ["Steady", "120", "", "10"]
+  expect tab.value("Name") == "Vole" and in_garage(tab) == ["Mole"]
 }
 
 test "a setting that's missing, or whose name is damaged, alone goes back to its default" {
@@ -204,7 +203,7 @@ test "a setting that's missing, or whose name is damaged, alone goes back to its
   speed = each("", `"spead":200,`)
   tab.store(:local, "plan", `{"run":"steady",` + speed + `"gear":3,"setback":30}`)
   tab.reload()
-  expect settings(tab) == ["Steady", "120", "3", "30"]
+  expect run_settings(tab) == ["Steady", "120", "3", "30"]
 }
 
 test "two tabs share the settings, and each keeps what the other has set" {
@@ -212,7 +211,7 @@ test "two tabs share the settings, and each keeps what the other has set" {
   first.type("Speed slider", "150")
   second.type("Gear", "5")
   first.type("From the road", "25")
-  for tab in [first, second] { expect settings(tab) == ["Steady", "150", "5", "25"] }
+  for tab in [first, second] { expect run_settings(tab) == ["Steady", "150", "5", "25"] }
 }
 
 test "the settings still work when the browser can't save them" {
@@ -220,5 +219,5 @@ test "the settings still work when the browser can't save them" {
   tab.set_storage_full(true)
   tab.click("Steady")
   ask_for(tab, 150, "5")
-  expect dashboard(tab) == "4,625 rpm, 5 of 5, 150 km/h"
+  expect dashboard(tab) == ["4,625 rpm", "5 of 5", "150 km/h"]
 }

@@ -77,7 +77,8 @@ fn sliders(tab: BrowserTab) -> List<Text> {
   labels.filter(label => tab.count(css("[type=range][aria-label='{label}']")) == 1)
 }
 
-fn settings(tab: BrowserTab, labels: [Text]) -> List<Text?> {
+// What's stored, and what these sliders hold and show.
+fn snapshot(tab: BrowserTab, labels: [Text]) -> List<Text?> {
   [tab.stored(:local, "engine"), tab.stored(:local, "plan")]
     + labels.flat_map(label => [tab.value(label), tab.attribute(label, "aria-valuetext")])
 }
@@ -89,11 +90,11 @@ test "no scroll from any slider changes anything, even while the finger is down"
   for button in screens[each(0..screens.size)] { tab.click(button) }
   labels = sliders(tab)
   expect labels.size == tab.count(css("[type=range]"))
-  before = settings(tab, labels)
+  before = snapshot(tab, labels)
   var rng = random.new(1)
   for label in labels {
     (x, y) = touch(tab, label, 0.05 + 0.9 * rng.float())
-    expect settings(tab, labels) == before
+    expect snapshot(tab, labels) == before
 
     // The finger trembles, sets off at a slant, and veers sideways once the page is moving.
     (right, down) = (80.0 * rng.float() - 40.0, if rng.below(2) == 0 { -60.0 } else { 60.0 })
@@ -102,7 +103,7 @@ test "no scroll from any slider changes anything, even while the finger is down"
     }
 
     tab.finger_up()
-    expect settings(tab, labels) == before
+    expect snapshot(tab, labels) == before
   }
 
   expect tab.is_disabled("Undo")

@@ -1,7 +1,7 @@
 import test_tabs { BrowserTab, css }
 import ../engine { Engine }
 import ../examples { firing_at }
-import ../visits { open_with }
+import ../visits { dashboard, open_with }
 
 with test_tabs
 
@@ -11,14 +11,14 @@ fn open_gears() -> BrowserTab {
   tab
 }
 
-fn settings(tab: BrowserTab) -> List<Text> { tab.texts(css(".gears .slider b")) }
+fn gear_figures(tab: BrowserTab) -> List<Text> { tab.texts(css(".gears .slider b")) }
 
 test "each gear's top speed follows its ratio and the shift speed" {
   tab = open_gears()
   tab.click("Remove a gear")
   tab.type("Shift at", "9000")
   tab.type("Gear 2", "100")
-  expect settings(tab) == ["9,000 rpm", "12.0 · 90 km/h", "10.0 · 108 km/h", "6.0 · 180 km/h"]
+  expect gear_figures(tab) == ["9,000 rpm", "12.0 · 90 km/h", "10.0 · 108 km/h", "6.0 · 180 km/h"]
 
   // Third gear takes over at three fifths of its top speed, and so of the shift speed.
   expect tab.attribute(css(".gear:last-of-type .climb"), "d") == "M192 92L320 0"
@@ -37,9 +37,9 @@ test "with one gear the driver never shifts, and holds the shift speed" {
   for _ in 0..3 { tab.click("Remove a gear") }
   tab.type("Time", "120")
   expect tab.is_disabled("Remove a gear") and tab.count(css(".shift, .unreached")) == 0
-  expect tab.texts(css(".dashboard dd")) == ["6,000 rpm", "1 of 1", "60 km/h"]
+  expect dashboard(tab) == ["6,000 rpm", "1 of 1", "60 km/h"]
   tab.click("Add a gear")
-  expect tab.texts(css(".dashboard dd")) == ["6,000 rpm", "2 of 2", "72 km/h"]
+  expect dashboard(tab) == ["6,000 rpm", "2 of 2", "72 km/h"]
 }
 
 test "in Steady the chart picks out the one gear that's used" {

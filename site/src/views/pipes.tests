@@ -4,7 +4,7 @@ import ../visits { open_with }
 
 with test_tabs
 
-fn settings(tab: BrowserTab) -> Text { tab.texts(css(".editor .slider b")).join(", ") }
+fn pipe_figures(tab: BrowserTab) -> Text { tab.texts(css(".editor .slider b")).join(", ") }
 
 test "each slider sets its own pipe" {
   tab = open_with(firing_at([0, 360]))
@@ -13,17 +13,17 @@ test "each slider sets its own pipe" {
   tab.type("Header 2", "140")
   tab.type("Left tailpipe", "300")
   tab.type("Muffler", "0")
-  expect settings(tab) == "60 cm, 140 cm, 300 cm, 170 cm, 0%"
+  expect pipe_figures(tab) == "60 cm, 140 cm, 300 cm, 170 cm, 0%"
   expect tab.attribute(css(".side-left .tailpipe"), "height") == "170"
   tab.click("Match the lengths")
-  expect settings(tab) == "100 cm, 100 cm, 300 cm, 170 cm, 0%"
+  expect pipe_figures(tab) == "100 cm, 100 cm, 300 cm, 170 cm, 0%"
 }
 
 test "a tailpipe with no cylinders goes away" {
   tab = open_with(firing_at([0, 360]))
   tab.click("Left: switch side of cylinder 1")
   tab.click("Pipes")
-  expect settings(tab) == "60 cm, 60 cm, 170 cm, 20%"
+  expect pipe_figures(tab) == "60 cm, 60 cm, 170 cm, 20%"
   expect tab.texts(css(".sketch .side-right text")) == ["1", "2"]
 }
 
@@ -36,6 +36,6 @@ test "a pause, or another slider, begins a new step for Undo" {
   tab.type("Muffler", "55")
   for length in [90, 80, 60] {
     tab.click("Undo")
-    expect settings(tab) == "{length} cm, 150 cm, 20%"
+    expect pipe_figures(tab) == "{length} cm, 150 cm, 20%"
   }
 }

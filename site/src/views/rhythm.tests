@@ -2,7 +2,7 @@ import json
 import random
 import test_tabs { BrowserTab, css, open_tab }
 import ../engine { Angle, Engine, Side }
-import ../examples { firing_at }
+import ../examples { firing_at, named }
 import ../visits { open_with }
 
 with test_tabs
@@ -53,7 +53,7 @@ test "the saved drawing is a whole SVG file of the engine that's shown" {
 }
 
 test "a name with a word processor's line break still makes a drawing that can be opened" {
-  tab = open_with(Engine { ..firing_at([0]), name: "Red\u{b}Tenor" })
+  tab = open_with(named("Red\u{b}Tenor"))
   tab.click("Save drawing")
   is_spaced = tab.downloads()[0].text().contains(">Red Tenor<")
   expect is_spaced
@@ -66,7 +66,7 @@ fn title_fits(tab: BrowserTab) -> Bool {
 }
 
 test "a name of wide characters isn't cut off in the drawing" {
-  expect title_fits(open_with(Engine { ..firing_at([0]), name: "🔥".repeat(14) }))
+  expect title_fits(open_with(named("🔥".repeat(14))))
 }
 
 test "a name of any width fits the drawing, and fits a phone from the garage" {
@@ -75,11 +75,7 @@ test "a name of any width fits the drawing, and fits a phone from the garage" {
   tab.resize(340, 800)
   for letter in ["🔥", "世", "Щ", "W", "@", "m", "H"] {
     for count in [11, 14, 17, 28] {
-      tab.store(:local, "engine", json.encode(Engine {
-        ..firing_at([0]),
-        name: letter.repeat(count),
-      }))
-
+      tab.store(:local, "engine", json.encode(named(letter.repeat(count))))
       expect title_fits(tab)
     }
 

@@ -6,7 +6,7 @@ import ../gearbox { Gearbox }
 import ../plan { Plan }
 import ../recording { record }
 import ../speaker { AudioClock }
-import ../visits { FakeAudioClock, open_with, pass }
+import ../visits { FakeAudioClock, dashboard, open_with, pass }
 
 with test_tabs, AudioClock = FakeAudioClock {}
 
@@ -78,9 +78,9 @@ test "a gear change is marked where the dashboard shows it" {
   expect tab.texts(css(".shift")) == ["2", "3", "4"]
   expect tab.attribute(css(".change:first-of-type"), "style") == "left: 29%;"
   tab.type("Time", "37")
-  expect tab.texts(css(".dashboard dd"))[1] == "1 of 4"
+  expect dashboard(tab)[1] == "1 of 4"
   tab.type("Time", "38")
-  expect tab.texts(css(".dashboard dd"))[1] == "2 of 4"
+  expect dashboard(tab)[1] == "2 of 4"
 }
 
 // Each number is whole, within the tape, clear of the last, and near its own mark.
@@ -269,7 +269,7 @@ test "a braking car changes down, and the tape marks each change with the gear e
     ("128", "885 rpm, 1 of 5, 0 km/h"),
   ] {
     tab.type("Time", tenths)
-    expect tab.texts(css(".dashboard dd")).join(", ") == shown
+    expect dashboard(tab).join(", ") == shown
   }
 
   tab.type("Gear", "5")
