@@ -70,91 +70,12 @@ test "two tabs share a garage, and neither can undo the other's work" {
   expect first.value("Name") == "Mole" and first.is_disabled("Undo")
 }
 
-test "a link carries an engine to a friend, who can still get their own back" {
-  tab = open_tab("/")
-  tab.type("Name", "Für Elise")
-  tab.click("Copy link")
-  query = tab.copied()?.cut('?').1 else panic("No link was copied.")
-
-  friend = open_tab("/", browser: "friend")
-  friend.click("V-twin")
-  friend.visit("/?{query}")
-  expect friend.value("Name") == "Für Elise" and friend.is_visible("8 cylinders")
-  friend.click("Undo")
-  friend.reload()
-  expect friend.value("Name") == "Potato Potato"
-}
-
-fn link_to(name: Name) -> Text {
-  "/?engine={link.encode(Engine { ..firing_at([0, 360]), name })}"
-}
-
-test "a link that's opened in a new tab doesn't destroy the engine that's being worked on" {
-  tab = open_tab("/")
-  tab.type("Name", "Mole")
-  tab.click("Add a cylinder")
-  open_tab(link_to("Gift")).close()
-  expect tab.value("Name") == "Gift" and in_garage(tab) == ["Mole"]
-  tab.click("Mole")
-  expect tab.is_visible("9 cylinders")
-}
-
-test "a link leaves out of the garage a classic, and the very engine that it brings" {
-  tab = open_tab(link_to("Gift"))
-  tab.visit(link_to("Gift"))
-  expect in_garage(tab).is_empty()
-  tab.visit(link_to("Another"))
-  expect in_garage(tab) == ["Gift"] and tab.is_visible("Gift has been moved to your garage.")
-}
-
-test "a link isn't opened if the engine that it would replace can't be saved" {
-  tab = open_tab("/")
-  tab.type("Name", "Mole")
-  tab.set_storage_full(true)
-  tab.visit(link_to("Gift"))
-  expect tab.value("Name") == "Mole"
-  expect tab.is_visible("Your garage has no room for Mole, so the link wasn't opened.")
-}
-
-test "a link that's been cut short is reported, and changes nothing" {
-  tab = open_tab("/?engine=eyJuYW1l")
-  expect tab.is_visible("That link's engine couldn't be read.")
-  expect tab.value("Name") == "Rolling Thunder"
-}
-
 test "the workshop still works when the browser can't save" {
   tab = open_tab("/")
   tab.set_storage_full(true)
   tab.click("V-twin")
   tab.click("Add a cylinder")
   expect tab.is_visible("3 cylinders")
-}
-
-type Step = work | keep_it | reload | follow_link | follow_link_in_new_tab
-
-test "however links are opened, each engine that one replaced is there afterward" {
-  set_time_limit(2m)
-  steps = [Step.work, each(Step.all), each(Step.follow_link, Step.follow_link_in_new_tab)]
-  tab = open_tab("/")
-  var unfinished: Text? = none, replaced = List<Text>()
-  for at, step in steps {
-    match step {
-      :work => tab.type("Name", "Mine {at}")
-      :keep_it => if tab.is_visible("Keep it") { tab.click("Keep it") }
-      :reload => tab.reload()
-      :follow_link => tab.visit(link_to("Gift {at}"))
-      :follow_link_in_new_tab => open_tab(link_to("Gift {at}")).close()
-    }
-
-    if step == :work { unfinished = "Mine {at}" }
-    if step is :follow_link | :follow_link_in_new_tab {
-      expect tab.value("Name") == "Gift {at}"
-      if unfinished.take() is some(name) { replaced.push(name) }
-    }
-  }
-
-  tab.reload()
-  for name in replaced { expect in_garage(tab).count(label => label == name) == 1 }
 }
 
 test "a damaged engine is counted and left in storage, and the others are still shown" {

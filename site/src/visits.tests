@@ -1,6 +1,6 @@
 // Helpers for the page tests.
 import json
-import test_tabs { BrowserTab, css, open_blank_tab, wait }
+import test_tabs { BrowserTab, css, open_blank_tab, open_tab, wait }
 import ./engine { Engine }
 import ./speaker { AudioClock }
 
@@ -54,3 +54,27 @@ pub fn in_garage(tab: BrowserTab) -> List<Text> { tab.texts(css(".garage [aria-p
 pub fn in_not_kept(tab: BrowserTab) -> List<Text> { tab.texts(css(".not-kept button")) }
 
 pub fn stored_text(tab: BrowserTab, key: Str) -> Text { tab.stored(:local, key) else "" }
+
+pub fn chosen_run(tab: BrowserTab) -> List<Text> { tab.texts(css(".runs [aria-pressed=true]")) }
+
+// The run, its speed and gear, and the distance from the road.
+pub fn run_settings(tab: BrowserTab) -> List<Text> {
+  chosen_run(tab) + ["Speed", "Gear", "From the road"].map(label => tab.value(label))
+}
+
+pub fn ask_for(tab: BrowserTab, speed: Int, gear: Str) {
+  tab.type("Speed", "{speed}")
+  tab.press("enter")
+  tab.type("Gear", gear)
+}
+
+// None of these is a default.
+pub const braking_settings: List<Text> = ["Braking", "150", "5", "25"]
+
+pub fn open_braking() -> BrowserTab {
+  tab = open_tab("/")
+  tab.click("Braking")
+  ask_for(tab, 150, "5")
+  tab.type("From the road", "25")
+  tab
+}

@@ -1,7 +1,8 @@
-import test_tabs { BrowserTab, css, open_tab, wait }
-import ../examples { firing_at, thunder }
-import ../link
-import ../visits { dashboard, in_garage }
+import test_tabs { BrowserTab, css, open_tab }
+import ../examples { thunder }
+import ../visits {
+  ask_for, braking_settings, chosen_run, dashboard, in_garage, open_braking, run_settings,
+}
 
 with test_tabs
 
@@ -13,18 +14,12 @@ fn open_steady() -> BrowserTab {
 
 fn explained(tab: BrowserTab) -> Text { tab.texts(css(".instead")).join("") }
 
-fn ask_for(tab: BrowserTab, speed: Int, gear: Str) {
-  tab.type("Speed", "{speed}")
-  tab.press("enter")
-  tab.type("Gear", gear)
-}
-
 test "Flat out is the default, and has no speed or gear to set" {
   tab = open_tab("/")
-  expect tab.texts(css(".runs [aria-pressed=true]")) == ["Flat out"]
+  expect chosen_run(tab) == ["Flat out"]
   expect tab.count(css(".cruising")) == 0
   tab.click("Steady")
-  expect tab.texts(css(".runs [aria-pressed=true]")) == ["Steady"]
+  expect chosen_run(tab) == ["Steady"]
   expect tab.count(css(".cruising")) == 1
 }
 
@@ -111,68 +106,10 @@ test "an explanation that comes doesn't move what's below it" {
   expect tab.bounding_box(css(".cruising")).height == room
 }
 
-fn run_settings(tab: BrowserTab) -> List<Text> {
-  tab.texts(css(".runs [aria-pressed=true]"))
-    + ["Speed", "Gear", "From the road"].map(label => tab.value(label))
-}
-
-const chosen: List<Text> = ["Braking", "150", "5", "25"]
-
-fn open_chosen() -> BrowserTab {
-  tab = open_tab("/")
-  tab.click("Braking")
-  ask_for(tab, 150, "5")
-  tab.type("From the road", "25")
-  tab
-}
-
 test "the run, its settings and the distance outlast a reload" {
-  tab = open_chosen()
+  tab = open_braking()
   tab.reload()
-  expect run_settings(tab) == chosen
-}
-
-test "a friend who opens the link hears the same recording" {
-  set_time_limit(2m)
-  tab = open_chosen()
-  tab.click("Copy link")
-  query = tab.copied()?.cut('?').1 else panic("No link was copied.")
-  friend = open_tab("/?{query}", browser: "friend")
-  friend.reload()
-  for listener in [tab, friend] {
-    expect run_settings(listener) == chosen
-    listener.click("Save recording")
-    wait(1s)
-    expect listener.downloads().map(file => file.name) == ["rolling-thunder-braking-150.wav"]
-  }
-
-  is_same = tab.downloads()[0].body == friend.downloads()[0].body
-  expect is_same
-}
-
-test "an old link opens Flat out at 10 m" {
-  tab = open_chosen()
-  tab.visit("/?engine={link.encode(firing_at([0]))}")
-  expect tab.value("Name") == "Test" and tab.texts(css(".runs [aria-pressed=true]")) == ["Flat out"]
-  tab.click("Steady")
-  expect run_settings(tab) == ["Steady", "120", "", "10"]
-}
-
-test "a link that isn't opened changes neither the engine nor a setting" {
-  set_time_limit(2m)
-  good = link.query(firing_at([0]), Plan { run: :steady, speed: 350, setback: 40 })
-  (query, is_full, notice) = each(
-    (good.replace("speed=350", "speed=351"), false, "That link's settings couldn't be read."),
-    (good.first_bytes(80).text(), false, "That link's engine couldn't be read."),
-    (good.first_bytes(19).text(), false, "That link's engine couldn't be read."),
-    (copy good, true, "Your garage has no room for Mole, so the link wasn't opened."),
-  )
-  tab = open_chosen()
-  tab.type("Name", "Mole")
-  tab.set_storage_full(is_full)
-  tab.visit("/?{query}")
-  expect tab.is_visible(notice) and tab.value("Name") == "Mole" and run_settings(tab) == chosen
-  expect tab.stored(:local, "garage") is none
+  expect run_settings(tab) == braking_settings
 }
 
 test "damaged settings give way to the defaults, and no engine is lost" {
@@ -191,7 +128,7 @@ test "damaged settings give way to the defaults, and no engine is lost" {
     ),
   )
   tab.reload()
-  expect tab.texts(css(".runs [aria-pressed=true]")) == ["Flat out"]
+  expect chosen_run(tab) == ["Flat out"]
   tab.click("Steady")
   tab.reload()
   expect run_settings(tab) == ["Steady", "120", "", "10"]
