@@ -1,5 +1,5 @@
 import json
-import test_tabs { open_tab }
+import test_tabs { css, open_tab }
 import ./engine { Name }
 import ./examples { firing_at, named }
 import ./visits { in_garage, open_with, stored_text }
@@ -76,6 +76,19 @@ test "the workshop still works when the browser can't save" {
   tab.click("V-twin")
   tab.click("Add a cylinder")
   expect tab.is_visible("3 cylinders")
+}
+
+test "the garage shows an engine that it couldn't save, says so, and saves it with the next" {
+  tab = open_tab("/")
+  tab.set_storage_full(true)
+  tab.click("Keep it")
+  expect in_garage(tab) == ["Rolling Thunder"] and stored_text(tab, "garage") == ""
+  expect tab.has_text(css("body"), "Your changes couldn't be saved on this device.")
+  tab.set_storage_full(false)
+  tab.click("V12")
+  tab.click("Keep it")
+  tab.reload()
+  expect in_garage(tab) == ["Rolling Thunder", "Grand Duchess"]
 }
 
 test "a damaged engine is counted and left in storage, and the others are still shown" {

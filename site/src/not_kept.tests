@@ -1,7 +1,7 @@
 import json
 import random
 import test_tabs { BrowserTab, css, open_tab }
-import ./examples { firing_at }
+import ./examples { firing_at, named }
 import ./link
 import ./visits { in_garage, in_not_kept, stored_text }
 
@@ -112,6 +112,28 @@ test "if the row can't be saved, the choice goes ahead, and only Undo has the ol
   expect tab.is_visible("“Not kept” couldn't be saved, so only Undo has Mine.")
   tab.click("Undo")
   expect tab.value("Name") == "Mine"
+}
+
+test "an engine that the row couldn't save never turns up in it, and the row goes on working" {
+  set_time_limit(2m)
+  tab = open_tab("/")
+  set_aside(tab, ["A"])
+  tab.set_storage_full(true)
+  set_aside(tab, ["Lost"])
+  expect in_not_kept(tab) == ["A"]
+  tab.set_storage_full(false)
+
+  // Another tab may save the row meanwhile, and this one may not have heard yet.
+  var earlier: List<Text> = ["A"]
+  if each(false, true) {
+    is_heard = each(true, false)
+    earlier = ["B", "A"]
+    tab.store(:local, "not-kept", json.encode([named("B"), named("A")]), is_heard: is_heard)
+    if is_heard { expect in_not_kept(tab) == earlier }
+  }
+
+  set_aside(tab, ["C"])
+  expect in_not_kept(tab) == ["C"] + earlier
 }
 
 test "an engine stays in the row if the garage can't save it" {

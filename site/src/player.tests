@@ -191,6 +191,51 @@ test "driving and running live each put a stop to the other" {
   expect tab.is_visible("Drive past") and tab.is_visible("Switch off") and tab.value("Time") == "0"
 }
 
+test "a move along the tape switches the live engine off, and a drive goes on from there" {
+  set_time_limit(2m)
+  tab = open_with(thunder())
+  tab.click("Steady")
+  tab.click("Run it live")
+  tab.type("Time", "50")
+  pass(1s)
+  expect tab.is_visible("Drive past") and tab.is_visible("Run it live")
+  expect tab.value("Time") == "50" and dashboard(tab) == ["6,000 rpm", "3 of 5", "120 km/h"]
+  tab.click("Drive past")
+  pass(200ms)
+  expect_to_roll_on(tab, 52, 55)
+}
+
+test "running live takes a paused drive back to the start of the tape" {
+  set_time_limit(2m)
+  tab = open_with(thunder())
+  pass(1s)
+  tab.type("Time", "50")
+  tab.click("Drive past")
+  pass(1100ms)
+  tab.click("Pause")
+  expect tab.value("Time") == "60"
+  tab.click("Run it live")
+  tab.click("Switch off")
+  expect tab.value("Time") == "0"
+}
+
+test "the pedal stays where it was put, even for another engine, until a reload" {
+  set_time_limit(2m)
+  tab = open_with(thunder())
+  tab.click("Run it live")
+  tab.type("Pedal", "60")
+  for button in ["Switch off", "V12", "Run it live"] { tab.click(button) }
+  wait(3s)
+  expect tab.value("Pedal") == "60" and dashboard(tab)[0] == "5,585 rpm"
+
+  // A tab that's being left can't reach the fake clock, which the fade would read.
+  tab.click("Switch off")
+  pass(200ms)
+  tab.reload()
+  tab.click("Run it live")
+  expect tab.value("Pedal") == "15"
+}
+
 test "a drive that's begun at the end of the tape starts from the line" {
   set_time_limit(2m)
   tab = open_with(cruiser())

@@ -3,7 +3,7 @@ import ./engine { Engine, Name }
 import ./examples { firing_at }
 import ./link
 import ./plan { Plan }
-import ./visits { braking_settings, chosen_run, in_garage, open_braking, run_settings }
+import ./visits { braking_settings, chosen_run, in_garage, in_not_kept, open_braking, run_settings }
 
 with test_tabs
 
@@ -13,6 +13,7 @@ fn link_to(name: Name) -> Text {
 
 fn copied_link(tab: BrowserTab) -> Text {
   tab.click("Copy link")
+  expect tab.is_visible("A link to this engine and its run has been copied.")
   query = tab.copied()?.cut('?').1 else panic("No link was copied.")
   "/?{query}"
 }
@@ -47,6 +48,15 @@ test "a link leaves out of the garage a classic, and the very engine that it bri
   expect in_garage(tab).is_empty()
   tab.visit(link_to("Another"))
   expect in_garage(tab) == ["Gift"] and tab.is_visible("Gift has been moved to your garage.")
+}
+
+test "a link moves even an unchanged surprise to the garage" {
+  tab = open_tab("/")
+  tab.click("Surprise me")
+  surprise = tab.value("Name")
+  tab.visit(link_to("Gift"))
+  expect tab.value("Name") == "Gift" and in_garage(tab) == [surprise]
+  expect tab.is_visible("{surprise} has been moved to your garage.") and in_not_kept(tab).is_empty()
 }
 
 test "a link isn't opened if the engine that it would replace can't be saved" {
