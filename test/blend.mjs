@@ -3,10 +3,11 @@
 import { runInPage } from "./support/chromium.mjs";
 
 async function changeAndListen() {
-  const { button, choose, expect, press, recordingAfter, slide, until } = await import("/support/controls.mjs");
-  const { listenFor, rate } = await import("/support/speakers.mjs");
-  const drives = await import("/support/drives.mjs");
-  const { expectBlends, expectFirings, expectOnly, pause, samples, setOff, shownTime } = drives;
+  const controls = await import("/support/controls.mjs");
+  const { button, choose, expect, nextFrame, press, recordingAfter, shownTime, slide, until } = controls;
+  const { recordClassics, runFromThunder } = await import("/support/classics.mjs");
+  const { expectBlends, expectFirings, expectOnly, pause, setOff } = await import("/support/drives.mjs");
+  const { listenFor, rate, samples } = await import("/support/speakers.mjs");
 
   const report = [];
 
@@ -18,10 +19,7 @@ async function changeAndListen() {
     return [[a, b], [b, a]].map(([x, y]) => (dot(mix, x) * dot(y, y) - dot(mix, y) * dot(a, b)) / scale);
   }
 
-  await press("Steady");
-  const v12 = await recordingAfter(() => press("V12"));
-  const single = await recordingAfter(() => press("Single"));
-  const thunder = await recordingAfter(() => press("Cross-plane V8"));
+  const { single, thunder, v12 } = await recordClassics();
 
   // Lets the drive run to 6 s, and expects it to have blended from Rolling Thunder into each of these.
   async function expectToEndWith(drive, recordings, what) {
@@ -70,7 +68,7 @@ async function changeAndListen() {
     const drive = await setOff(thunder);
     await drive.reach(1);
     for (let length = 210; length > 100; ) {
-      await new Promise(requestAnimationFrame);
+      await nextFrame();
       length = Math.max(Math.round(210 - 55 * (drive.soundTime() - 1)), 100);
       slide("Left tailpipe", length);
     }
@@ -91,12 +89,7 @@ async function changeAndListen() {
     await expectToEndWith(drive, [single, v12], "the V12");
   }
 
-  for (const check of [anotherEngine, anotherGear, draggedPipe, changeDuringBlend]) {
-    slide("Time", 0);
-    await press("Cross-plane V8");
-    await check();
-  }
-
+  await runFromThunder([anotherEngine, anotherGear, draggedPipe, changeDuringBlend]);
   return report.join("\n");
 }
 

@@ -4,7 +4,7 @@ import { runInPage } from "./support/chromium.mjs";
 
 async function listen() {
   const { button, expect, press, saveRecording, until } = await import("/support/controls.mjs");
-  const { listenFor, peak, placeIn, played, rate } = await import("/support/speakers.mjs");
+  const { expectSafeLevel, listenFor, peak, placeIn, played, samples } = await import("/support/speakers.mjs");
 
   const recording = await saveRecording();
   await press("Drive past");
@@ -12,13 +12,12 @@ async function listen() {
   await until("the drive ends", () => button("Drive past"));
   await listenFor(0.3);
 
-  const loudest = Math.max(...played.map(peak));
-  expect(loudest <= 0.5, `The sound reached ${loudest} of full scale, which is above the safe level.`);
-  expect(loudest > 0.4, `The sound only reached ${loudest} of full scale.`);
+  const level = expectSafeLevel();
+  expect(level > 0.4, `The sound only reached ${level} of full scale.`);
 
-  const firstLoud = (samples) => samples.findIndex((sample) => Math.abs(sample) > 0.3);
+  const firstLoud = (ear) => ear.findIndex((sample) => Math.abs(sample) > 0.3);
   const start = firstLoud(played[0]) - firstLoud(recording[0]);
-  const after = (seconds) => start + Math.round(seconds * rate);
+  const after = (seconds) => start + samples(seconds);
 
   // The car passes after eight seconds.
   const [coming, going] = [5, 11].map((second) =>
@@ -30,7 +29,7 @@ async function listen() {
   // This leaves out only the moments in which the speaker fades in and out.
   const place = placeIn(recording, after(0.3), after(12.7));
   expect(start + place === after(0.3), "What's played isn't the recording that's saved.");
-  return `The whole drive was played as it's saved, and reached ${loudest.toFixed(3)} of full scale.`;
+  return `The whole drive was played as it's saved, and reached ${level.toFixed(3)} of full scale.`;
 }
 
 console.log(await runInPage(listen));

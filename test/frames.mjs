@@ -3,12 +3,13 @@
 import { runInPage } from "./support/chromium.mjs";
 
 async function changeAndWatch() {
-  const { choose, expect, press, recordingAfter, saveRecording, slide, until } = await import("/support/controls.mjs");
-  const { rate } = await import("/support/speakers.mjs");
-  const { expectBlends, expectOnly, isRecorded, pause, samples, setOff } = await import("/support/drives.mjs");
+  const controls = await import("/support/controls.mjs");
+  const { choose, expect, isRecorded, nextFrame, press, recordingAfter, saveRecording, slide, until } = controls;
+  const { expectBlends, expectOnly, pause, setOff } = await import("/support/drives.mjs");
   const { devTools } = await import("/support/outside.mjs");
+  const { rate, samples } = await import("/support/speakers.mjs");
 
-  const frame = () => new Promise(requestAnimationFrame).then(() => performance.now() / 1000);
+  const frame = () => nextFrame().then(() => performance.now() / 1000);
 
   let isRecording = false;
   const { postMessage } = Worker.prototype;

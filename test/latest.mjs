@@ -3,16 +3,14 @@
 import { runInPage } from "./support/chromium.mjs";
 
 async function interruptAndListen() {
-  const { button, expect, press, recordingAfter, slide, until } = await import("/support/controls.mjs");
-  const speakers = await import("/support/speakers.mjs");
-  const { listenFor, peak, played, rate } = speakers;
+  const controls = await import("/support/controls.mjs");
+  const { button, expect, isRecorded, press, shownTime, slide, until, untilRecorded } = controls;
+  const { recordClassics, runFromThunder } = await import("/support/classics.mjs");
   const drives = await import("/support/drives.mjs");
-  const { expectBlends, expectOnly, firstDifference, isRecorded, pause, samples, setOff, shownTime } = drives;
+  const { expectBlends, expectOnly, firstDifference, holdUntilRecorded, pause, setOff } = drives;
+  const { delays, expectSafeLevel, listenFor, peak, played, rate, samples } = await import("/support/speakers.mjs");
 
-  await press("Steady");
-  const v12 = await recordingAfter(() => press("V12"));
-  const single = await recordingAfter(() => press("Single"));
-  const thunder = await recordingAfter(() => press("Cross-plane V8"));
+  const { single, thunder, v12 } = await recordClassics();
 
   async function changeAt(seconds, label, from = 0) {
     slide("Time", 10 * from);
@@ -63,7 +61,7 @@ async function interruptAndListen() {
   async function atTheEnd() {
     const drive = await changeAt(12.9, "V12", 12);
     await until("the drive ends", () => button("Drive past"));
-    await until("the recording is ready", isRecorded);
+    await untilRecorded();
     await drive.reach(14.5);
     expectOnly(drive, thunder, samples(12.3), samples(12.9), "Rolling Thunder");
     const rest = drive.heard.map((ear) => peak(ear.subarray(samples(13), samples(14.5))));
@@ -76,10 +74,7 @@ async function interruptAndListen() {
     const drive = await changeAt(0.5, "Single");
     await drive.recordBy(1.5);
     await listenFor(0.15);
-    await speakers.context.suspend();
-    await press("V12");
-    await until("the recording is ready", isRecorded);
-    await speakers.context.resume();
+    await holdUntilRecorded(() => press("V12"));
     const end = drive.soundTime() + 1.5;
     await drive.reach(end);
     await pause();
@@ -89,9 +84,9 @@ async function interruptAndListen() {
 
   async function onASlowDevice() {
     const drive = await changeAt(0.5, "V12");
-    speakers.delays.secondsToCopy = 0.1;
-    await until("the recording is ready", isRecorded);
-    speakers.delays.secondsToCopy = 0;
+    delays.secondsToCopy = 0.1;
+    await untilRecorded();
+    delays.secondsToCopy = 0;
     const end = drive.soundTime() + 2;
     await drive.reach(end);
     await pause();
@@ -102,14 +97,14 @@ async function interruptAndListen() {
   async function liveBeforeTheBlend() {
     await changeAt(0.5, "V12");
     const { copyToChannel } = AudioBuffer.prototype;
-    speakers.delays.secondsToCopy = 0.05;
+    delays.secondsToCopy = 0.05;
     AudioBuffer.prototype.copyToChannel = function (...what) {
       AudioBuffer.prototype.copyToChannel = copyToChannel;
       setTimeout(() => button("Run it live").click());
       copyToChannel.apply(this, what);
     };
     await until("the engine is live and the recording is ready", () => button("Switch off") && isRecorded());
-    speakers.delays.secondsToCopy = 0;
+    delays.secondsToCopy = 0;
     const end = await listenFor(1.5);
     const [left, right] = played.map((ear) => ear.subarray(end - rate, end));
     expect(left.every((sample, at) => sample === right[at]), "A late blend was heard with the live engine.");
@@ -120,10 +115,7 @@ async function interruptAndListen() {
     slide("Time", 65);
     const drive = await setOff(thunder, 6.5);
     await drive.reach(7.5);
-    await speakers.context.suspend();
-    await press("V12");
-    await until("the recording is ready", isRecorded);
-    await speakers.context.resume();
+    await holdUntilRecorded(() => press("V12"));
     await drive.reach(10);
     await pause();
     expectOnly(drive, v12, samples(9.5), samples(10), "the V12");
@@ -138,7 +130,7 @@ async function interruptAndListen() {
     expectOnly(drive, thunder, samples(0.3), samples(2), "Rolling Thunder");
   }
 
-  const checks = [
+  await runFromThunder([
     afterAPause,
     afterAMove,
     afterAMoveBackOverABlend,
@@ -148,16 +140,10 @@ async function interruptAndListen() {
     liveBeforeTheBlend,
     asTheCarPasses,
     aNewName,
-  ];
-  for (const check of checks) {
-    slide("Time", 0);
-    await press("Cross-plane V8");
-    await check();
-  }
+  ]);
 
-  const loudest = Math.max(...played.map(peak));
-  expect(loudest <= 0.5, `The sound reached ${loudest} of full scale, which is above the safe level.`);
-  return `The latest choice was always heard, and the loudest blend reached ${loudest.toFixed(3)} of full scale.`;
+  const level = expectSafeLevel();
+  return `The latest choice was always heard, and the loudest blend reached ${level.toFixed(3)} of full scale.`;
 }
 
 console.log(await runInPage(interruptAndListen));

@@ -3,12 +3,11 @@
 import { runInPage } from "./support/chromium.mjs";
 
 async function failsAndRecovers(fault) {
-  const { press, until } = await import("/support/controls.mjs");
-  const { isRecorded } = await import("/support/drives.mjs");
+  const { press, untilRecorded } = await import("/support/controls.mjs");
   const { expectDrive, expectFailure, expectLive } = await import("/support/loading.mjs");
   const { setFault } = await import("/support/outside.mjs");
 
-  await until("the page is ready", isRecorded);
+  await untilRecorded();
   await setFault(fault);
   await press("Run it live");
   await expectFailure();
@@ -19,12 +18,11 @@ async function failsAndRecovers(fault) {
 }
 
 async function hangsAndAnswers(isSwitchedOff) {
-  const { press, until } = await import("/support/controls.mjs");
-  const { isRecorded } = await import("/support/drives.mjs");
+  const { press, untilRecorded } = await import("/support/controls.mjs");
   const { expectLive, expectSilence, expectWaiting } = await import("/support/loading.mjs");
   const { release, setFault } = await import("/support/outside.mjs");
 
-  await until("the page is ready", isRecorded);
+  await untilRecorded();
   await setFault("hang");
   await expectWaiting("Run it live");
   if (isSwitchedOff) await press("Switch off");
@@ -34,8 +32,7 @@ async function hangsAndAnswers(isSwitchedOff) {
 }
 
 async function hasNoHttps() {
-  const { press, until } = await import("/support/controls.mjs");
-  const { says } = await import("/support/loading.mjs");
+  const { press, says, until } = await import("/support/controls.mjs");
 
   // This is what a page finds on plain http, when it's not on your own machine.
   Object.defineProperty(window, "isSecureContext", { value: false });

@@ -5,14 +5,14 @@ import { runInPage } from "./support/chromium.mjs";
 // However the earlier tries ended, and whether or not anyone was still waiting for them, a try works
 // once the server answers.
 async function triesAgain(history) {
-  const { button, press, until } = await import("/support/controls.mjs");
-  const { isRecorded } = await import("/support/drives.mjs");
-  const { expectDrive, expectLive, isHeard, sleep } = await import("/support/loading.mjs");
+  const { button, press, sleep, until, untilRecorded } = await import("/support/controls.mjs");
+  const { expectDrive, expectLive } = await import("/support/loading.mjs");
   const { release, setFault } = await import("/support/outside.mjs");
+  const { isHeard } = await import("/support/speakers.mjs");
 
   await press("Steady");
   await sleep(0.2);
-  await until("the page is ready", isRecorded);
+  await untilRecorded();
   for (const { leave, ending } of history) {
     await setFault("hang");
     await press("Run it live");
@@ -38,15 +38,15 @@ async function triesAgain(history) {
 
 // The recording is made by a script that has to load too. Stopping it halfway makes it load afresh.
 async function recorderHangs() {
-  const { press, until } = await import("/support/controls.mjs");
-  const { isRecorded } = await import("/support/drives.mjs");
-  const { expectWaiting, isHeard, says, sleep } = await import("/support/loading.mjs");
+  const { press, says, sleep, until, untilRecorded } = await import("/support/controls.mjs");
+  const { expectWaiting } = await import("/support/loading.mjs");
   const { devTools, setFault } = await import("/support/outside.mjs");
+  const { isHeard } = await import("/support/speakers.mjs");
 
   // Chromium's cache would have the second request wait 20 s for the first.
   await devTools("Network.enable");
   await devTools("Network.setCacheDisabled", { cacheDisabled: true });
-  await until("the page is ready", isRecorded);
+  await untilRecorded();
   await setFault("hang");
   await press("V12");
   await sleep(0.25);

@@ -3,15 +3,13 @@
 import { runInPage } from "./support/chromium.mjs";
 
 async function scrollAndListen() {
-  const { button, expect, press, saveRecording, until } = await import("/support/controls.mjs");
-  const { listenFor, peak, played, rate } = await import("/support/speakers.mjs");
-  const { expectOnly, samples, setOff, shownTime } = await import("/support/drives.mjs");
+  const { button, expect, field, press, saveRecording, shownTime, until } = await import("/support/controls.mjs");
+  const { expectOnly, setOff } = await import("/support/drives.mjs");
   const { becomePhone, fling, joinScroll, pointOn, straight, touch } = await import("/support/fingers.mjs");
-
-  const slider = (label) => document.querySelector(`[aria-label="${label}"]`);
+  const { isHeard, listenFor, samples } = await import("/support/speakers.mjs");
 
   async function swipeUp(label) {
-    const point = await pointOn(slider(label), 0.6);
+    const point = await pointOn(field(label), 0.6);
     const top = scrollY;
     await touch(point, straight(0, -120));
     expect(scrollY > top, `A swipe on ${label} didn't scroll the page.`);
@@ -35,16 +33,16 @@ async function scrollAndListen() {
   await swipeUp("Time");
   expect(button("Switch off"), "A swipe on the tape switched the engine off.");
   await swipeUp("Pedal");
-  expect(slider("Pedal").value === "15", `A swipe took the pedal to ${slider("Pedal").value}%.`);
-  const now = await listenFor(0.5);
-  expect(peak(played[0].subarray(now - rate / 4, now)) > 0.01, "The live engine is silent after a swipe.");
+  expect(field("Pedal").value === "15", `A swipe took the pedal to ${field("Pedal").value}%.`);
+  await listenFor(0.5);
+  expect(isHeard(0.01, 0.25), "The live engine is silent after a swipe.");
 
   await press("Switch off");
   await press("V12");
   await press("Pipes");
-  await until("the pipes are shown", () => slider("Header 1"));
+  await until("the pipes are shown", () => field("Header 1"));
   const engine = localStorage.engine;
-  const second = await pointOn(slider("Header 1"), 0.6);
+  const second = await pointOn(field("Header 1"), 0.6);
   await joinScroll({ x: 5, y: second.y }, second);
   expect(localStorage.engine === engine, "A second finger that joined a scroll changed the engine.");
 
@@ -55,7 +53,7 @@ async function scrollAndListen() {
   for (let tries = 0; !hasStoppedFling; tries++) {
     expect(tries < 30, "No finger ever stopped a fling on a slider.");
     const before = localStorage.engine;
-    const point = await pointOn(slider("Header 1"), 0.3 + tries / 50);
+    const point = await pointOn(field("Header 1"), 0.3 + tries / 50);
     await fling({ x: 5, y: point.y });
     await touch(point);
     expect(!hasStoppedFling || localStorage.engine === before, "A finger that stopped a fling changed the engine.");

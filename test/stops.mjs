@@ -3,18 +3,12 @@
 import { runInPage } from "./support/chromium.mjs";
 
 async function stopAndListen() {
-  const { button, expect, press, slide, until } = await import("/support/controls.mjs");
-  const speakers = await import("/support/speakers.mjs");
-  const { listenFor, peak, played, rate } = speakers;
-  const { isRecorded, samples, shownTime } = await import("/support/drives.mjs");
+  const controls = await import("/support/controls.mjs");
+  const { button, expect, field, press, shownTime, sleep, slide, until, untilRecorded } = controls;
+  const { holdUntilRecorded } = await import("/support/drives.mjs");
+  const { expectSafeLevel, isHeard, listenFor, loudest, rate, samples } = await import("/support/speakers.mjs");
 
   const report = [];
-  const loudest = (from, to) => Math.max(...played.map((ear) => peak(ear.subarray(from, to))));
-
-  function isHeard(level) {
-    const now = samples(speakers.context?.currentTime ?? 0);
-    return loudest(Math.max(now - samples(0.1), 0), now) > level;
-  }
 
   // The first sample from this one on that begins a millisecond of silence.
   function silenceAfter(start, end) {
@@ -56,16 +50,12 @@ async function stopAndListen() {
 
   await press("Steady");
   await press("V12");
-  await until("the recording is ready", isRecorded);
+  await untilRecorded();
 
   // With the speakers held, the blend is sure to come as the car passes.
   async function blend() {
     await drive();
-    await speakers.context.suspend();
-    slide("From the road", 21 - document.querySelector('[aria-label="From the road"]').value);
-    await new Promise(requestAnimationFrame);
-    await until("the recording is ready", isRecorded);
-    await speakers.context.resume();
+    await holdUntilRecorded(() => slide("From the road", 21 - field("From the road").value));
     await listenFor(0.2);
   }
 
@@ -93,7 +83,7 @@ async function stopAndListen() {
   for (const name of ["the first button", "the live button"]) {
     stops[`${name}, twice`] = async () => {
       stops[name]();
-      await new Promise((resolve) => setTimeout(resolve, 5));
+      await sleep(0.005);
       stops[name]();
     };
   }
@@ -109,7 +99,7 @@ async function stopAndListen() {
     }
   }
 
-  expect(loudest(0) <= 0.5, `The sound reached ${loudest(0)} of full scale, which is above the safe level.`);
+  expectSafeLevel();
   return report.join("\n");
 }
 

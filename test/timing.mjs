@@ -3,10 +3,11 @@
 import { runInPage } from "./support/chromium.mjs";
 
 async function watchAndListen() {
-  const { button, expect, press, saveRecording, slide, until } = await import("/support/controls.mjs");
+  const controls = await import("/support/controls.mjs");
+  const { expect, nextFrame, press, saveRecording, shownTime, sleep, slide, until, untilRecorded } = controls;
+  const { pause } = await import("/support/drives.mjs");
   const speakers = await import("/support/speakers.mjs");
   const { delays, listenFor, peak, placeIn, played, rate } = speakers;
-  const { isRecorded, shownTime } = await import("/support/drives.mjs");
 
   const report = [];
 
@@ -14,9 +15,9 @@ async function watchAndListen() {
   async function pictureLead() {
     const leads = [];
     while (leads.length < 9) {
-      await new Promise(requestAnimationFrame);
+      await nextFrame();
       const clock = speakers.context.currentTime;
-      await new Promise((resolve) => setTimeout(resolve));
+      await sleep(0);
       leads.push(shownTime() - clock);
     }
     return leads.sort((a, b) => a - b)[4];
@@ -42,18 +43,10 @@ async function watchAndListen() {
     expect(Math.abs(gap) < 80, report.at(-1));
   }
 
-  async function pause() {
-    await press("Pause");
-    await until("the drive pauses", () => !button("Pause"));
-    const end = await listenFor(0.5);
-    const loudest = Math.max(...played.map((channel) => peak(channel.subarray(end - rate / 10, end))));
-    expect(loudest < 0.0001, "A pause isn't silent.");
-  }
-
   async function blendInto(label) {
     await press(label);
     recording = await saveRecording();
-    await until("the new recording is ready", isRecorded);
+    await untilRecorded();
     await listenFor(1);
   }
 

@@ -3,12 +3,11 @@
 import { runInPage } from "./support/chromium.mjs";
 
 async function holdAndWatch() {
-  const { button, expect, press, until } = await import("/support/controls.mjs");
+  const { button, expect, press, says, shownTime, until, untilRecorded } = await import("/support/controls.mjs");
   const speakers = await import("/support/speakers.mjs");
   const { delays, listenFor, peak, played, rate } = speakers;
 
-  const hasNotice = () => document.body.innerText.includes("The sound is waiting for the browser or the speakers.");
-  const playhead = () => parseFloat(document.querySelector(".playhead").style.left);
+  const hasNotice = () => says("The sound is waiting for the browser or the speakers.");
   const report = [];
 
   async function expectNotice(when, act) {
@@ -29,9 +28,9 @@ async function holdAndWatch() {
   }
 
   delays.secondsToWake = 3600;
-  await until("the recording is ready", () => document.querySelector(".loudness"));
+  await untilRecorded();
   await expectNotice("At the start of a drive", () => press("Drive past"));
-  expect(playhead() === 0, "The car has left the line in silence.");
+  expect(shownTime() === 0, "The car has left the line in silence.");
   await press("Pause");
   await until("a pause removes the notice", () => !hasNotice());
 
@@ -43,7 +42,7 @@ async function holdAndWatch() {
   await until("switching off removes the notice", () => !hasNotice());
 
   await press("Drive past");
-  await until("the car moves", () => playhead() > 5);
+  await until("the car moves", () => shownTime() > 0.65);
   await expectNotice("In the middle of a drive", () => speakers.context.suspend());
   await expectSound("Once the drive can be heard again");
   return report.join("\n");

@@ -1,17 +1,26 @@
-// Runs in the page, and works its controls.
+// Runs in the page, works its controls, and reads what it shows.
 
 export function expect(isSo, complaint) {
   if (!isSo) throw new Error(complaint);
 }
 
-export async function until(what, isSo) {
+export const sleep = (seconds) => new Promise((resolve) => setTimeout(resolve, 1000 * seconds));
+export const nextFrame = () => new Promise(requestAnimationFrame);
+
+export async function until(what, isSo, seconds = 60) {
   const start = performance.now();
   while (!isSo()) {
-    expect(performance.now() - start < 60_000, `It never happened that ${what}.`);
-    await new Promise((resolve) => setTimeout(resolve, 20));
+    expect(performance.now() - start < 1000 * seconds, `It never happened that ${what}.`);
+    await sleep(0.02);
   }
 }
 
+export const says = (words) => document.body.innerText.includes(words);
+export const shownTime = () => (13 * parseFloat(document.querySelector(".playhead").style.left)) / 100;
+export const isRecorded = () => document.querySelector(".loudness");
+export const untilRecorded = () => until("the recording is ready", isRecorded);
+
+export const field = (label) => document.querySelector(`[aria-label="${label}"]`);
 export const button = (label) =>
   [...document.querySelectorAll("button")].find((it) => it.textContent.trim() === label);
 
@@ -21,7 +30,7 @@ export async function press(label) {
 }
 
 export function slide(label, value) {
-  const slider = document.querySelector(`[aria-label="${label}"]`);
+  const slider = field(label);
   slider.value = value;
   slider.dispatchEvent(new Event("input", { bubbles: true }));
 }

@@ -1,15 +1,11 @@
 // Runs in the page, drives past, and works out which recordings the speakers were sent, and when.
-import { button, expect, press, until } from "./controls.mjs";
-import { context, listenFor, placeIn, played, rate } from "./speakers.mjs";
+import { button, expect, isRecorded, nextFrame, press, shownTime, until, untilRecorded } from "./controls.mjs";
+import { context, isHeard, listenFor, placeIn, played, rate, samples } from "./speakers.mjs";
 
 const blendLength = rate / 2;
 
 // Rounding can move a blended sample by about one step of the WAV.
 const step = 1 / 32_768;
-
-export const shownTime = () => (13 * parseFloat(document.querySelector(".playhead").style.left)) / 100;
-export const isRecorded = () => document.querySelector(".loudness");
-export const samples = (seconds) => Math.round(seconds * rate);
 
 // Lets `act` set the car going from `from` seconds, and expects this recording to be what's played.
 export async function setOff(recording, from = 0, act = () => press("Drive past")) {
@@ -35,20 +31,29 @@ export async function setOff(recording, from = 0, act = () => press("Drive past"
     // scripts. If it's not ready by this time, the speakers wait for it.
     async recordBy(seconds) {
       // The page may still be showing the last recording.
-      await new Promise(requestAnimationFrame);
+      await nextFrame();
       await until("the recording is ready, or due", () => isRecorded() || soundTime() > seconds);
-      if (isRecorded()) return;
-      await context.suspend();
-      await until("the recording is ready", isRecorded);
-      await context.resume();
+      if (!isRecorded()) await holdUntilRecorded();
     },
   };
+}
+
+// Holds the speakers while a change is made and recorded, so that its blend comes at this moment of the drive.
+export async function holdUntilRecorded(change = () => {}) {
+  await context.suspend();
+  await change();
+
+  // The page may still be showing the last recording.
+  await nextFrame();
+  await untilRecorded();
+  await context.resume();
 }
 
 export async function pause() {
   await press("Pause");
   await until("the drive pauses", () => !button("Pause"));
-  await listenFor(0.3);
+  await listenFor(0.5);
+  expect(!isHeard(0.0001, 0.3), "A pause isn't silent.");
 }
 
 // The first sample from `from` to `to` at which two sounds differ, or else -1.

@@ -1,7 +1,6 @@
 // Runs in the page, and touches it as a finger does on a phone.
+import { sleep } from "./controls.mjs";
 import { devTools } from "./outside.mjs";
-
-const sleep = (seconds) => new Promise((resolve) => setTimeout(resolve, 1000 * seconds));
 
 export async function becomePhone() {
   await devTools("Emulation.setDeviceMetricsOverride", { width: 375, height: 740, deviceScaleFactor: 1, mobile: true });

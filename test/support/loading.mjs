@@ -1,15 +1,7 @@
 // Runs in the page, and checks what it says and plays when the live engine is slow to load, or fails to.
-import { button, expect, press, saveRecording, until } from "./controls.mjs";
-import { expectOnly, pause, samples, setOff } from "./drives.mjs";
-import { context, listenFor, peak, played, rate } from "./speakers.mjs";
-
-export const sleep = (seconds) => new Promise((resolve) => setTimeout(resolve, 1000 * seconds));
-export const says = (words) => document.body.innerText.includes(words);
-
-export function isHeard() {
-  const now = samples(context.currentTime);
-  return peak(played[0].subarray(Math.max(now - rate / 4, 0), now)) > 0.01;
-}
+import { button, expect, press, saveRecording, says, sleep, until } from "./controls.mjs";
+import { expectOnly, pause, setOff } from "./drives.mjs";
+import { isHeard, listenFor, samples } from "./speakers.mjs";
 
 export async function expectFailure() {
   await until("the live engine gives up", () => says("try again") || says("https"));
@@ -44,5 +36,5 @@ export async function expectDrive() {
 export async function expectSilence() {
   await sleep(0.5);
   await listenFor(0.5);
-  expect(!isHeard() && !says("waiting"), "After Switch off, there's a sound or a notice.");
+  expect(!isHeard(0.01, 0.25) && !says("waiting"), "After Switch off, there's a sound or a notice.");
 }
