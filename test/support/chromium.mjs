@@ -10,7 +10,7 @@ import { json } from "node:stream/consumers";
 const types = { ".html": "text/html", ".js": "text/javascript", ".mjs": "text/javascript" };
 
 // The page can also import the files in this folder, from /support/, and ask for what outside.mjs offers.
-async function serve(site, outside) {
+async function serve(site, outside, isMissing) {
   let fault;
   const held = [];
   outside.setFault = (next) => (fault = next);
@@ -26,6 +26,7 @@ async function serve(site, outside) {
 
     const isSupport = path.startsWith("/support/");
     if (!isSupport) {
+      if (isMissing(path)) return response.writeHead(404).end();
       if (fault === "hang") await new Promise((carryOn) => held.push(carryOn));
       if (fault === "drop") return request.socket.destroy();
       if (typeof fault === "number") return response.writeHead(fault).end();
@@ -56,9 +57,12 @@ function connect(browser) {
 }
 
 // Calls a function inside the page, and gives its result.
-export async function runInPage(steps, ...values) {
+export const runInPage = (steps, ...values) => runInPageWithout(() => false, steps, ...values);
+
+// The same, but from the start the server answers 404 for each path that `isMissing` picks.
+export async function runInPageWithout(isMissing, steps, ...values) {
   const outside = {};
-  const server = await serve(process.env.SITE, outside);
+  const server = await serve(process.env.SITE, outside, isMissing);
   const profile = await mkdtemp(join(tmpdir(), "engine-"));
   const browser = spawn(
     process.env.CHROME_PATH ?? process.env.CHROME ?? "chromium",
