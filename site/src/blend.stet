@@ -1,8 +1,8 @@
 // How one recording gives way to another in the middle of a drive.
 import math { pi }
-import ./crank { sample_rate }
 import ./level { Level, ceiling }
 import ./recording { Recording }
+import ./samples { sample_rate }
 
 pub const blend_samples = sample_rate / 2
 

@@ -1,8 +1,7 @@
 // The crankshaft, which decides on which sample of the sound each cylinder fires.
 import ./engine { Angle, cycle_degrees }
 import ./gearbox { Rpm, highest_rpm }
-
-pub const sample_rate = 44_100
+import ./samples { sample_rate }
 
 // A tick is how far the crank turns in one sample at 1 rpm. Counting whole ticks leaves no rounding
 // by which a firing could be missed or doubled.

@@ -1,6 +1,6 @@
 // Two small building blocks of sound.
 import math { tau }
-import ./crank { sample_rate }
+import ./samples { sample_rate }
 
 // Lets low notes through, and dulls those above its cutoff.
 pub type LowPass { share: F64, value: F64 = 0.0 }

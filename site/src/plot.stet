@@ -12,13 +12,6 @@ pub fn line(heights: [F64], left: F64, right: F64) -> Text {
   path
 }
 
-// The biggest value, whatever its sign.
-pub fn peak(values: [F64]) -> F64 {
-  var most = 0.0
-  for value in values { most = max(most, value.abs()) }
-  most
-}
-
 // Moves labels along a line until they're `room` apart, without taking any past `end`.
 pub fn spread(places: [Int], room: Int, end: Int) -> List<Int> {
   var moved = List<Int>()
@@ -32,4 +25,3 @@ pub fn spread(places: [Int], room: Int, end: Int) -> List<Int> {
 
 expect spread([0, 1, 50, 98, 99], 10, 100) == [0, 10, 50, 90, 100]
 expect line([5.0, 1.26, 3.0], 10.0, 20.0) == "M10 5L15 1.3L20 3"
-expect peak([1.0, -3.0, 2.0]) == 3.0

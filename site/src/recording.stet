@@ -1,13 +1,12 @@
 // The trip as the listener's two ears hear it. Nothing here shifts a pitch. Each ear hears the
 // voice as it was when the sound set off, and the pitch falls because that delay shrinks and then
 // grows.
-import ./crank { sample_rate }
 import ./driver { car_at, run_seconds }
 import ./engine { Engine }
 import ./filters { LowPass }
 import ./level { Level, ceiling, limit }
 import ./plan { Plan }
-import ./plot { peak }
+import ./samples { in_seconds, peak, sample_rate }
 import ./trip { Spot, Trip, cars_of }
 import ./voice { Voice }
 
@@ -51,8 +50,6 @@ pub fn outline(levels: [Level], parts: Int) -> List<F64> {
   })
 }
 
-fn seconds_at(sample: Int) -> F64 { F64(sample) / F64(sample_rate) }
-
 // The sound at the car begins this many samples before the recording does.
 fn early_samples(trip: Trip) -> Int { trip.head_start() * sample_rate }
 
@@ -69,7 +66,7 @@ fn sound_at_car(engine: Engine, trip: Trip) -> List<F64> {
   var voice = Voice(engine)
   early = early_samples(trip)
   List.filled_by(early + sample_count, sample => {
-    car = trip.car(seconds_at(sample - early))
+    car = trip.car(in_seconds(sample - early))
     voice.next(car.rpm, car.throttle)
   })
 }
@@ -94,7 +91,7 @@ data Route { spot: Spot, facing: F64, share: F64 }
 data Arrival { place: F64, gain: F64, cutoff_hertz: F64 }
 
 fn Route.arrival(self, trip: Trip, sample: Int) -> Arrival {
-  sent = trip.sent_time(@spot, seconds_at(sample))
+  sent = trip.sent_time(@spot, in_seconds(sample))
   distance = trip.distance(@spot, sent)
   toward_ear = @facing * (trip.car(sent).position - @spot.along) / distance
   Arrival {

@@ -14,7 +14,7 @@ fn second(levels: [Level], start: Int) -> [Level] {
 fn strength_at(levels: [Level], hertz: Int) -> F64 {
   var real = 0.0, imaginary = 0.0
   for at in 0..levels.size by 10 {
-    phase = tau * F64(hertz) * seconds_at(at)
+    phase = tau * F64(hertz) * in_seconds(at)
     real += F64(levels[at]) * phase.cos()
     imaginary += F64(levels[at]) * phase.sin()
   }
@@ -85,7 +85,7 @@ test "nothing is heard until the first sound has crossed the air" {
     else panic("It's silent.")
 
   // The pipes add 76 samples, which is under 2 ms.
-  expect travel < seconds_at(first) < travel + 0.002
+  expect travel < in_seconds(first) < travel + 0.002
 }
 
 test "the car comes from the left, is loudest as it passes, and fades away on the right" {
@@ -120,7 +120,7 @@ expect outline([0, 4096, -8192, 100, 0, 0], 3) == [0.25, 0.5, 0.0]
 fn loudest_between(sound: [F64], from: F64, to: F64) -> (F64, F64) {
   (first, last) = ((from * 44_100.0).to_int_clamped(), (to * 44_100.0).to_int_clamped())
   at = first + (sound[first..last].find_max_by(value => value.abs()) else 0)
-  (seconds_at(at), sound[at].abs())
+  (in_seconds(at), sound[at].abs())
 }
 
 test "a click is heard once across the road, and again more weakly from the wall" {

@@ -5,9 +5,9 @@ import sound
 import worker { Kept }
 import ./bench { Bench }
 import ./blend { blend, blend_samples }
-import ./crank { sample_rate }
 import ./level { for_speaker }
 import ./recording { Recording }
+import ./samples { in_samples, in_seconds, sample_rate }
 
 // Starting and stopping over a few milliseconds avoids a click. In each of these times, a fade goes
 // about two thirds of the way that's left.
@@ -206,10 +206,6 @@ fn blend_in_worker(from: Recording, to: Recording, start: Size) -> Recording {
 
   await worker.run(() => blend(from, to, start)) else blend(from, to, start)
 }
-
-fn in_samples(seconds: F64) -> Int { (seconds * F64(sample_rate)).round().to_int_clamped() }
-
-fn in_seconds(samples: Int) -> F64 { F64(samples) / F64(sample_rate) }
 
 // Makes a bench ready for `play_bench`. It lasts as long as the caller keeps the result, through
 // which it can be changed. It's none if the bench's script couldn't be loaded.

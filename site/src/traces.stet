@@ -1,6 +1,6 @@
 // One cycle of the engine's real sound, for drawing.
-import ./crank { sample_rate }
 import ./engine { Engine }
+import ./samples { sample_rate }
 import ./voice { Voice }
 
 pub const traced_rpm = 3000

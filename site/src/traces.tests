@@ -1,6 +1,6 @@
-import ./plot
+import ./samples { peak }
 
 test "no trace is flat, so each can be scaled to fill its row" (engine: Engine) {
   traces = Traces(engine)
-  expect plot.peak(traces.voice) > 0.0 and traces.headers.all(trace => plot.peak(trace) > 0.0)
+  expect peak(traces.voice) > 0.0 and traces.headers.all(trace => peak(trace) > 0.0)
 }

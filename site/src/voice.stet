@@ -1,11 +1,12 @@
 // The sound at the back of the car. Each firing is a pulse, which echoes through its cylinder's
 // header, then through a tailpipe, and leaves by the muffler.
-import ./crank { Crank, sample_rate }
+import ./crank { Crank }
 import ./engine { Engine, Side, most_cylinders, shortest_header, shortest_tailpipe }
 import ./filters { LowPass, Noise }
 import ./gearbox { Rpm }
 import ./level { Pressure, soften }
 import ./pipe { Pipe }
+import ./samples { sample_rate }
 
 // A pulse swells as its valve opens, and fades as its cylinder empties. These are crank degrees.
 const swell_degrees = 4.0

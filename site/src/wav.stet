@@ -1,6 +1,6 @@
 // Writes a recording as a WAV file of 16-bit stereo.
-import ./crank { sample_rate }
 import ./recording { Recording }
+import ./samples { sample_rate }
 
 const channels = 2
 const bytes_per_frame = 2 * channels

@@ -1,6 +1,7 @@
 // The drawing of the firing rhythm. It's saved just as it's shown, so it has no style sheet.
 import ../engine { Beat, Engine, Side, cycle_degrees }
 import ../plot
+import ../samples { peak }
 import ../traces { Traces, traced_rpm }
 import ../words
 
@@ -94,7 +95,7 @@ fn x_of(degrees: Int) -> F64 {
 }
 
 fn wave(values: [F64], baseline: F64, height: F64) -> Text {
-  scale = height / plot.peak(values)
+  scale = height / peak(values)
   plot.line(values.map(value => baseline - value * scale), left, right)
 }
 
