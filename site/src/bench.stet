@@ -1,5 +1,5 @@
 // The engine running where it stands, so that each change to it is heard at once.
-import ./driver { Car, idle_rpm }
+import ./car { Car, idle_rpm }
 import ./engine { Engine, Percent }
 import ./filters { LowPass }
 import ./gearbox { ShiftRpm, highest_rpm }

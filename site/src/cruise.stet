@@ -1,5 +1,5 @@
 // The runs in which the car is already moving, at a speed and in a gear that were asked for.
-import ./driver { Car, idle_rpm, run_seconds, steps_per_second, steps_per_shift }
+import ./car { Car, idle_rpm, run_seconds, steps_per_second, steps_per_shift }
 import ./gearbox { Gearbox, Rpm }
 import ./plan { GearNumber, Speed, highest_speed }
 

@@ -1,4 +1,4 @@
-import ./driver { shift_times }
+import ./car { shift_times }
 import ./examples { thunder }
 import ./words
 

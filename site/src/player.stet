@@ -3,7 +3,7 @@ import storage
 import worker
 import widgets/toasts
 import ./bench { Bench, spin }
-import ./driver { Car, idle_rpm }
+import ./car { Car, idle_rpm }
 import ./engine { Engine, Percent }
 import ./pacing
 import ./plan { Plan }

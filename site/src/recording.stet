@@ -1,7 +1,7 @@
 // The trip as the listener's two ears hear it. Nothing here shifts a pitch. Each ear hears the
 // voice as it was when the sound set off, and the pitch falls because that delay shrinks and then
 // grows.
-import ./driver { car_at, run_seconds }
+import ./car { car_at, run_seconds }
 import ./engine { Engine }
 import ./filters { LowPass }
 import ./level { Level, ceiling, limit }

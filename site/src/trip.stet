@@ -1,6 +1,7 @@
 // One trip past the listener, and the time that its sound takes to cross the air.
+import ./car { Car, car_at, idle_rpm, run_seconds, shift_times }
 import ./cruise { Cruise, brake, hold }
-import ./driver { Car, car_at, drive, idle_rpm, run_seconds, shift_times }
+import ./driver { go_flat_out }
 import ./engine { Engine }
 import ./plan { Plan }
 
@@ -20,7 +21,7 @@ pub data Trip { cars: List<Car>, listener: Spot }
 pub fn cars_of(engine: Engine, plan: Plan) -> List<Car> {
   spec shift_rpm = engine.gearbox.shift_rpm
   claim result.size == 1301
-  claim if plan.run == :flat_out { identical(result, drive(engine)) }
+  claim if plan.run == :flat_out { identical(result, go_flat_out(engine)) }
 
   // Whatever is chosen, the engine stays between idle and its shift speed, in a gear that it has.
   claim every car in result {
@@ -38,7 +39,7 @@ pub fn cars_of(engine: Engine, plan: Plan) -> List<Car> {
 
   gearbox = engine.gearbox
   match plan.run {
-    :flat_out => drive(engine)
+    :flat_out => go_flat_out(engine)
     :steady => hold(gearbox, Cruise(gearbox, plan.speed, plan.gear))
     :braking => brake(gearbox, Cruise(gearbox, plan.speed, plan.gear))
   }

@@ -1,6 +1,6 @@
 // The car, seen from its right. It stands on the origin, and wears the engine's own cylinders and
 // pipes.
-import ../driver { Car }
+import ../car { Car }
 import ../engine { Engine, cycle_degrees }
 
 pub view Racer(engine: Engine, car: Car, time: F64) {

@@ -1,5 +1,5 @@
 // The view from the roadside, with a camera that follows the car.
-import ../driver { Car }
+import ../car { Car }
 import ../engine { Engine }
 import ./racer { Racer }
 
