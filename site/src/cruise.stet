@@ -5,7 +5,9 @@ import ./plan { GearNumber, Speed, highest_speed }
 
 // A road speed in meters an hour. Whole numbers leave no rounding by which an engine that's at just
 // its shift speed could count as under it.
-pub type Pace = Int where 0 <= it <= 1000 * highest_speed
+type Pace = Int where 0 <= it <= 1000 * highest_speed
+
+fn pace_of(speed: Speed) -> Pace { 1000 * speed }
 
 // A pace times a ratio is an engine speed, in parts of which so many make 1 rpm.
 const parts_per_rpm = 1200
@@ -20,7 +22,7 @@ const pace_lost_per_step = 25_000 / steps_per_second
 const steps_between_changes = steps_per_second / 2
 
 // What's used, of the speed and the gear that were asked for.
-pub data Cruise { pace: Pace, gear: Size }
+pub type Cruise { pace: Pace, pub readonly gear: Size }
 
 // The wheels roll two meters a turn, and a ratio is for ten turns.
 spec fn is_under_shift_speed(gearbox: Gearbox, gear: Size, speed: Speed) -> Bool {
@@ -34,7 +36,7 @@ fn auto_gear(gearbox: Gearbox, speed: Speed) -> Size {
   claim every lower in 0..result { not is_under_shift_speed(gearbox, lower, speed) }
 
   limit = parts_per_rpm * gearbox.shift_rpm
-  gearbox.ratios.find_where(ratio => 1000 * speed * ratio < limit) else gearbox.top_gear()
+  gearbox.ratios.find_where(ratio => pace_of(speed) * ratio < limit) else gearbox.top_gear()
 }
 
 pub fn Cruise.new(gearbox: Gearbox, speed: Speed, chosen: GearNumber?) -> Cruise {
@@ -57,12 +59,19 @@ pub fn Cruise.new(gearbox: Gearbox, speed: Speed, chosen: GearNumber?) -> Cruise
 
   fastest = parts_per_rpm * gearbox.shift_rpm / gearbox.ratios[gearbox.top_gear()]
   Cruise {
-    pace: min(1000 * speed, fastest),
+    pace: min(pace_of(speed), fastest),
     gear: Int(chosen else 1).clamp(auto_gear(gearbox, speed) + 1, gearbox.ratios.size) - 1,
   }
 }
 
-pub fn meters_a_second(pace: Pace) -> F64 {
+pub fn Cruise.is_slower_than(self, speed: Speed) -> Bool { @pace < pace_of(speed) }
+
+pub fn Cruise.meters_a_second(self) -> F64 { meters_a_second(@pace) }
+
+// Its speed in tenths of a km/h, rounded down.
+pub fn Cruise.whole_tenths(self) -> Int { @pace / 100 }
+
+fn meters_a_second(pace: Pace) -> F64 {
   claim result == F64(pace) / 3600.0 and 0.0 <= result <= 98.0
 
   F64(pace) / 3600.0

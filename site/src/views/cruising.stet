@@ -1,5 +1,5 @@
 // The speed and the gear of a run that begins on the move, and what the engine makes of them.
-import ../cruise { Cruise, meters_a_second }
+import ../cruise { Cruise }
 import ../gearbox { Gearbox, most_gears }
 import ../plan { GearNumber, Plan, Speed, highest_speed, lowest_speed }
 import ../player
@@ -51,7 +51,7 @@ pub view Cruising() {
 fn explanation(gearbox: Gearbox, asked: Plan) -> Text {
   used = Cruise(gearbox, asked.speed, asked.gear)
   var sentences = List<Text>()
-  if used.pace < 1000 * asked.speed {
+  if used.is_slower_than(asked.speed) {
     limit = most(used, asked.speed)
     sentences.push("The gears allow no more than {limit} km/h, so that's its speed.")
   }
@@ -71,6 +71,7 @@ fn explanation(gearbox: Gearbox, asked: Plan) -> Text {
 
 // Rounding mustn't turn the limit into the very speed that was too much.
 fn most(used: Cruise, asked: Speed) -> Text {
-  rounded = words.speed(meters_a_second(used.pace))
-  if rounded != "{asked}" { rounded } else { "{used.pace / 1000}.{used.pace / 100 % 10}" }
+  rounded = words.speed(used.meters_a_second())
+  tenths = used.whole_tenths()
+  if rounded != "{asked}" { rounded } else { "{tenths / 10}.{tenths % 10}" }
 }
