@@ -108,7 +108,7 @@ task keep_recording {
   made = await make_recording()
 
   // No other sound of a drive can begin during the blend's waits, since there's no recording yet.
-  if @playing_since is not none { await speaker.blend_into(made) }
+  await speaker.blend_into(made)
   @recording = made
 }
 
@@ -223,6 +223,7 @@ task keep_the_bench {
   run while @mode == :revving or fade_the_bench.running
 
   on_exit(speaker.forget_bench)
+  await speaker.replace_context_if_in_doubt()
   var running = await speaker.cue_bench(Bench(@unnamed, @standing_car)) else {
     toasts.show(why_not_live(), kind: :error)
     @mode = :silent

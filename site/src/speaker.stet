@@ -25,33 +25,33 @@ pub const start_delay = 0.02
 const longest_work = 20ms
 
 // A recording, and the browser's copy of it.
-data Track { recording: Recording, buffer: AudioBuffer }
+data Cued { recording: Recording, buffer: AudioBuffer }
 
-// A source that plays a recording through a fader, from the sample `from`. The recording's first
+// A source that plays a recording through a fader, from the sample `start`. The recording's first
 // sample falls at `origin` on the audio clock, which is in samples too.
 data Playing {
   recording: Recording,
   source: AudioBufferSourceNode,
   fader: GainNode,
-  from: Int,
+  start: Int,
   origin: Int,
 }
 
-// The bench runs in a script that each context loads once. If that fails, even after everyone has
-// stopped waiting, the context never tries again. So a load is in doubt until it's seen to succeed.
+// What's plugged in. Only once a sound has died away may the next begin.
+type Output = free | recording(Playing) | bench(fader: GainNode) | dying_away
+
+// The bench runs in a script that each context loads once. That can fail even after everyone has
+// stopped waiting, so a load is in doubt until it's seen to succeed.
 type BenchScript = untried | in_doubt | loaded
 
 var audio: AudioContext? = none
 var bench_script = BenchScript.untried
-var cued: Track? = none
-var playing: Playing? = none
+var cued: Cued? = none
+var output = Output.free
+pub live is_free = @output is :free
 
 var cued_bench: AudioNode? = none
 pub live is_bench_ready = @cued_bench is not none
-
-// This lasts until the sound has died away, and only then may the next begin.
-var fader: GainNode? = none
-pub live is_free = @fader is none
 
 // A browser allows sound only after a click or a key press, so call this in a handler. It returns
 // false if the browser has no sound.
@@ -107,31 +107,31 @@ fn output_latency() -> F64 {
 
 // Makes a recording ready for `play_from`.
 pub fn cue(recording: Recording) {
-  claim before copy_stretch(_, copied, from, count) {
-    copied == recording and from == 0 and count == recording.left.size
+  claim before copy_stretch(_, copied, start, count) {
+    copied == recording and start == 0 and count == recording.left.size
   }
 
-  if @cued is some(track) and track.recording == recording { return }
+  if @cued is some(cued) and cued.recording == recording { return }
   buffer = (@audio else return).create_buffer(2, recording.left.size, sample_rate)
   copy_stretch(buffer, recording, 0, recording.left.size)
-  @cued = Track { recording, buffer }
+  @cued = Cued { recording, buffer }
 }
 
 // Copies so many samples to the same place in the buffer, or as many as there are.
-fn copy_stretch(buffer: AudioBuffer, recording: Recording, from: Size, count: Size) {
-  require from <= recording.left.size
+fn copy_stretch(buffer: AudioBuffer, recording: Recording, start: Size, count: Size) {
+  require start <= recording.left.size
 
   // The browser plays channel 0 on the left, and channel 1 on the right.
-  claim before fill_channel(_, channel, samples, start) {
+  claim before fill_channel(_, channel, samples, place) {
     levels = if channel == 0 { recording.left } else { recording.right }
-    start == from
-      and samples.size == min(count, levels.size - from)
-      and every at, sample in samples { sample == for_speaker(levels[from + at]) }
+    place == start
+      and samples.size == min(count, levels.size - start)
+      and every at, sample in samples { sample == for_speaker(levels[start + at]) }
   }
 
-  end = min(from + count, recording.left.size)
-  fill_channel(buffer, 0, recording.left[from..end].map(for_speaker), from)
-  fill_channel(buffer, 1, recording.right[from..end].map(for_speaker), from)
+  end = min(start + count, recording.left.size)
+  fill_channel(buffer, 0, recording.left[start..end].map(for_speaker), start)
+  fill_channel(buffer, 1, recording.right[start..end].map(for_speaker), start)
 }
 
 // Claims name this, since they can't name the browser's own method.
@@ -141,81 +141,86 @@ fn fill_channel(buffer: AudioBuffer, channel: Int, samples: List<F32>, start: Si
 
 // The speaker has to be free. The sound begins after `start_delay`.
 pub fn play_from(seconds: F64) {
-  (some(context), some(track)) = (@audio, @cued) else return
-  source = AudioBufferSourceNode(context, buffer: track.buffer)
-  output = plug_in(context, source)
-  (from, begins) = (in_samples(seconds), in_samples(context.current_time + start_delay))
-  source.start(in_seconds(begins), in_seconds(from))
-  @playing = Playing {
-    recording: track.recording,
-    source,
-    fader: output,
-    from,
-    origin: begins - from,
-  }
+  (some(context), some(ready)) = (@audio, @cued) else return
+  source = AudioBufferSourceNode(context, buffer: ready.buffer)
+  fader = plug_in(context, source)
+  (start, begins) = (in_samples(seconds), in_samples(context.current_time + start_delay))
+  source.start(in_seconds(begins), in_seconds(start))
+  origin = begins - start
+  @output = :recording(Playing { recording: ready.recording, source, fader, start, origin })
 }
 
-// Blends the recording that's playing into this one, at the same moment of the drive. All at once,
-// that would freeze the picture on a slow device, so it's copied in pieces and mixed in a worker.
-pub fn blend_into(recording: Recording) {
-  buffer = (@audio else return).create_buffer(2, recording.left.size, sample_rate)
+// If a recording is playing, this blends it into another, at the same moment of the drive. All at
+// once, that would freeze the picture on a slow device, so it's copied in pieces and mixed in a
+// worker. No other recording may be set playing until this returns.
+pub fn blend_into(coming: Recording) {
+  (some(context), :recording(_)) = (@audio, @output) else return
+  buffer = context.create_buffer(2, coming.left.size, sample_rate)
   var rested = Clock.monotonic()
-  for from in 0..recording.left.size by sample_rate {
-    copy_stretch(buffer, recording, from, sample_rate)
+  for start in 0..coming.left.size by sample_rate {
+    copy_stretch(buffer, coming, start, sample_rate)
     if Clock.monotonic() - rested > longest_work {
       await sleep(1ms)
       rested = Clock.monotonic()
     }
   }
 
-  // A blend takes a moment to work out. If that makes it miss its start, it's given more notice.
-  var notice = 0.15
-  while not await try_blend(recording, buffer, notice) { notice *= 2.0 }
+  // A blend takes a moment to work out. If that makes it miss its start, it's set further ahead.
+  var seconds_ahead = 0.15
+  while await try_blend(coming, buffer, seconds_ahead) == :missed_its_start { seconds_ahead *= 2.0 }
 }
 
-// Writes the blend's half second over the recording's buffer, and plays on from there. It returns
-// false, and leaves the sound as it was, if `notice` seconds weren't enough. A later try begins
-// later, so it writes over whatever of this one it would play.
-fn try_blend(recording: Recording, buffer: AudioBuffer, notice: F64) -> Bool {
-  claim before copy_stretch(_, copied, from, count) {
-    count == 22_050 and blend_in_worker(to: recording, start: from) returned copied
+// Only the first of these changes the sound. There's nothing to blend once the drive has been
+// stopped, or if it ends before the blend would begin.
+type BlendOutcome = blended | nothing_to_blend | missed_its_start
+
+// Writes the blend's half second over the coming recording's buffer, and plays on from there. A
+// later try begins later, so it writes over whatever of this one it would play.
+fn try_blend(coming: Recording, buffer: AudioBuffer, seconds_ahead: F64) -> BlendOutcome {
+  claim before copy_stretch(_, copied, start, count) {
+    count == 22_050 and blend_in_worker(coming: coming, start: start) returned copied
   }
 
-  (some(context), some(current)) = (@audio, @playing) else return true
+  (some(context), :recording(playing)) = (@audio, @output) else return :nothing_to_blend
 
   // The last blend's source may not have begun yet, and the one before it would play on till then.
-  from = max(in_samples(context.current_time + notice) - current.origin, current.from)
-  if from >= recording.left.size { return true }
-  mix = await blend_in_worker(current.recording, recording, from)
-  copy_stretch(buffer, mix, from, blend_samples)
-  source = AudioBufferSourceNode(context, buffer: buffer)
-  begins = in_seconds(current.origin + from)
-  if begins < context.current_time + start_delay { return false }
+  start = max(in_samples(context.current_time + seconds_ahead) - playing.origin, playing.start)
+  if start >= coming.left.size { return :nothing_to_blend }
+  mix = await blend_in_worker(playing.recording, coming, start)
 
-  // The mix takes over on the very sample at which the old source stops. If the drive has been
-  // stopped meanwhile, its fader keeps the mix from being heard.
-  source.connect(current.fader)
-  current.source.stop(begins)
-  source.start(begins, in_seconds(from))
-  @playing = Playing { ..current, recording: mix, source, from }
-  true
+  // The drive may have been stopped during that wait.
+  if @output is not :recording(_) { return :nothing_to_blend }
+  copy_stretch(buffer, mix, start, blend_samples)
+  source = AudioBufferSourceNode(context, buffer: buffer)
+  begins = in_seconds(playing.origin + start)
+  if begins < context.current_time + start_delay { return :missed_its_start }
+
+  // The mix takes over on the very sample at which the old source stops.
+  source.connect(playing.fader)
+  playing.source.stop(begins)
+  source.start(begins, in_seconds(start))
+  @output = :recording(Playing { ..playing, recording: mix, source, start })
+  :blended
 }
 
-fn blend_in_worker(from: Recording, to: Recording, start: Size) -> Recording {
-  require start <= from.left.size == to.left.size
+fn blend_in_worker(leaving: Recording, coming: Recording, start: Size) -> Recording {
+  require start <= leaving.left.size == coming.left.size
 
-  await worker.run(() => blend(from, to, start)) else blend(from, to, start)
+  await worker.run(() => blend(leaving, coming, start)) else blend(leaving, coming, start)
+}
+
+// A context that may have failed to load the bench's script would never try again, so this closes
+// it and makes a new one. Call it before `cue_bench`.
+pub fn replace_context_if_in_doubt() {
+  if @bench_script != :in_doubt { return }
+  await until @is_free
+  if @audio.take() is some(context) { close(context) }
+  _ = wake()
 }
 
 // Makes a bench ready for `play_bench`. It lasts as long as the caller keeps the result, through
 // which it can be changed. It's none if the bench's script couldn't be loaded.
 pub fn cue_bench(bench: Bench) -> Kept<Bench>? {
-  if @bench_script == :in_doubt {
-    await until @is_free
-    if @audio.take() is some(context) { close(context) }
-    _ = wake()
-  }
-
   if @bench_script == :untried { @bench_script = :in_doubt }
   (node, kept) = try await sound.keep(try @audio, () => copy bench, Bench.fill)
   @bench_script = :loaded
@@ -228,18 +233,25 @@ pub fn forget_bench() { @cued_bench = none }
 // The speaker has to be free.
 pub fn play_bench() {
   (some(context), some(node)) = (@audio, @cued_bench) else return
-  _ = plug_in(context, node)
+  @output = :bench(plug_in(context, node))
 }
 
 // Fades out what's playing, and then unplugs it.
 pub action hush() {
   skip if running
 
-  (some(context), some(output)) = (@audio, @fader) else return
+  context = @audio else return
+  fader = match @output {
+    :recording(playing) => playing.fader
+    :bench(fader) => fader
+    :free | :dying_away => return
+  }
+
+  @output = :dying_away
 
   // A fade-in that's still to come would bring the sound back.
-  output.gain.cancel_scheduled_values(context.current_time)
-  output.gain.set_target_at_time(0, context.current_time, fade_out_seconds)
+  fader.gain.cancel_scheduled_values(context.current_time)
+  fader.gain.set_target_at_time(0, context.current_time, fade_out_seconds)
 
   // If the audio stalls, so does the fade.
   gone = AudioClock.now() + seconds_to_die_away
@@ -249,20 +261,19 @@ pub action hush() {
     await sleep(Duration.from_ms(left))
   }
 
-  output.disconnect()
-  @fader = none
-  @playing = none
+  fader.disconnect()
+  @output = :free
 }
 
+// Fades a source in, and gives its fader.
 fn plug_in(context: AudioContext, source: AudioNode) -> GainNode {
   if not @is_free {
     panic("a sound is plugged in only once the last has died away")
   }
 
-  next = GainNode(context, gain: 0)
-  next.gain.set_target_at_time(1, context.current_time + start_delay, fade_in_seconds)
-  source.connect(next)
-  next.connect(context.destination)
-  @fader = next
-  next
+  fader = GainNode(context, gain: 0)
+  fader.gain.set_target_at_time(1, context.current_time + start_delay, fade_in_seconds)
+  source.connect(fader)
+  fader.connect(context.destination)
+  fader
 }
