@@ -177,8 +177,11 @@ type BlendOutcome = blended | nothing_to_blend | missed_its_start
 // Writes the blend's half second over the coming recording's buffer, and plays on from there. A
 // later try begins later, so it writes over whatever of this one it would play.
 fn try_blend(coming: Recording, buffer: AudioBuffer, seconds_ahead: F64) -> BlendOutcome {
+  // What's copied is the half second of what `blend` returned, here or in the worker.
   claim before copy_stretch(_, copied, start, count) {
-    count == 22_050 and blend_in_worker(coming: coming, start: start) returned copied
+    count == 22_050
+      and (blend(to: coming, start: start) returned copied
+        or blend_in_worker(coming: coming, start: start) returned some(copied))
   }
 
   (some(context), :recording(playing)) = (@audio, @output) else return :nothing_to_blend
@@ -186,7 +189,8 @@ fn try_blend(coming: Recording, buffer: AudioBuffer, seconds_ahead: F64) -> Blen
   // The last blend's source may not have begun yet, and the one before it would play on till then.
   start = max(in_samples(context.current_time + seconds_ahead) - playing.origin, playing.start)
   if start >= coming.left.size { return :nothing_to_blend }
-  mix = await blend_in_worker(playing.recording, coming, start)
+  leaving = playing.recording
+  mix = await blend_in_worker(leaving, coming, start) else blend(leaving, coming, start)
 
   // The drive may have been stopped during that wait.
   if @output is not :recording(_) { return :nothing_to_blend }
@@ -203,10 +207,16 @@ fn try_blend(coming: Recording, buffer: AudioBuffer, seconds_ahead: F64) -> Blen
   :blended
 }
 
-fn blend_in_worker(leaving: Recording, coming: Recording, start: Size) -> Recording {
+// It's none if the worker's script couldn't be loaded. No claim can see a worker hand back its
+// job's result, so this does nothing else.
+fn blend_in_worker(leaving: Recording, coming: Recording, start: Size) -> Recording? {
   require start <= leaving.left.size == coming.left.size
 
-  await worker.run(() => blend(leaving, coming, start)) else blend(leaving, coming, start)
+  await worker.run(() => {
+    claim blend(leaving, coming, start) returned result
+
+    blend(leaving, coming, start)
+  })
 }
 
 // A context that may have failed to load the bench's script would never try again, so this closes
