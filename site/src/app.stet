@@ -3,6 +3,7 @@ import widgets/shortcuts { Command }
 import widgets/toasts
 import widgets/tooltips
 import ./garage
+import ./planner
 import ./player
 import ./speaker { AudioClock, BrowserAudioClock }
 import ./views/controls { Controls }
@@ -62,7 +63,7 @@ view Page() {
     <Shelf/>
     <Stage/>
     <Controls/>
-    if player.plan.run != :flat_out { <Cruising/> }
+    if planner.plan.run != :flat_out { <Cruising/> }
     <Tape/>
     <div class="workbench">
       <Editor/>

@@ -7,7 +7,7 @@ import ./classics { Classic, is_dreamed_up }
 import ./engine { Engine }
 import ./link
 import ./plan { Plan }
-import ./player
+import ./planner
 import ./row { Row }
 import ./words
 import ./workshop
@@ -74,7 +74,7 @@ pub fn choose(next: Engine) {
   }
 
   // The run and its settings aren't part of the engine.
-  claim player.change_plan never called
+  claim planner.change never called
 
   current = workshop.engine
   if current != next and not is_ready_made(current) and not in_storage(garage_key).has(current) {
@@ -95,7 +95,7 @@ fn is_ready_made(engine: Engine) -> Bool {
 pub action copy_link() {
   skip if running
 
-  query = link.query(workshop.engine, player.plan)
+  query = link.query(workshop.engine, planner.plan)
   address = "{window.location.origin}{window.location.pathname}?{query}"
   if await Clipboard.write(address) {
     toasts.show("A link to this engine and its run has been copied.", kind: :success)
@@ -122,7 +122,7 @@ fn bring_in(arriving: Engine, planned: Plan) {
   }
 
   workshop.load(arriving)
-  player.change_plan(it => it = planned)
+  planner.change(it => it = planned)
 }
 
 task open_link {

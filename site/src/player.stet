@@ -1,27 +1,21 @@
-// What's being heard, and the recording of the engine that's in the workshop.
-import storage
-import worker
+// What's being heard.
 import widgets/toasts
 import ./bench { Bench, spin }
 import ./car { Car, idle_rpm }
-import ./engine { Engine, Percent }
+import ./engine { Percent }
 import ./pacing
-import ./plan { Plan }
-import ./recording { Recording, record }
+import ./planner
+import ./recorder
 import ./speaker { AudioClock }
-import ./trip { Trip, end_time }
+import ./trip { end_time }
 import ./workshop
 
 pub type Mode = silent | driving | revving
 
 pub var mode = Mode.silent
 
-live saved_plan = storage.slot("plan", Plan {})
-pub live plan = @saved_plan.value
-
 // How many seconds of the trip have gone by.
 pub var time = 0.0
-var seek_count = 0
 
 // When the drive's sound was set going, by the audio clock. It's none if that isn't playing.
 var playing_since: F64? = none
@@ -30,30 +24,23 @@ pub var pedal: Percent = 15
 pub var seconds_revved = 0.0
 var standing_car = Car { rpm: 1 }
 
-// This is none while it's being made, so it's never a recording of an earlier engine or run.
-pub var recording: Recording? = none
-
-// A new name doesn't change the sound.
-live unnamed = Engine { ..workshop.engine, name: "" }
-pub live trip = Trip(@unnamed, @plan)
-
 // What the pictures and the readings show. A live engine's car stands still, whatever the run.
-pub live shown_trip = if @mode == :revving { @trip.standing() } else { @trip }
-pub live car = if @mode == :revving { @standing_car } else { @trip.car(@time) }
+pub live shown_trip = if @mode == :revving { planner.trip.standing() } else { planner.trip }
+pub live car = if @mode == :revving { @standing_car } else { planner.trip.car(@time) }
 
 // The recordings are made by a script that has to be loaded, and so is the live engine's sound.
-var is_loading_recorder = false
-var recorder_tries = 0
-
 live is_loading = match @mode {
   :silent => false
-  :driving => @is_loading_recorder and @playing_since is none
+  :driving => recorder.is_loading and @playing_since is none
   :revving => not speaker.is_bench_ready
 }
 
 // How long the sound has been loading, or the audio has stood still with something to play.
 var stalled_for = 0s
-live has_sound_to_play = @mode == :revving or @recording is not none or @playing_since is not none
+
+live has_sound_to_play =
+  @mode == :revving or recorder.latest is not none or @playing_since is not none
+
 pub var is_slow_to_load = false
 pub live is_waiting_for_audio = @stalled_for >= 3s
 
@@ -69,21 +56,19 @@ pub fn toggle(wanted: Mode) {
   }
 
   @mode = wanted
-  if wanted == :driving and @is_loading_recorder { @recorder_tries += 1 }
+  if wanted == :driving { recorder.retry_if_loading() }
   if @time >= end_time { @time = 0.0 }
   if wanted == :revving {
     @time = 0.0
-    @standing_car = Car { rpm: idle_rpm(@unnamed.gearbox.shift_rpm) }
+    @standing_car = Car { rpm: idle_rpm(workshop.unnamed.gearbox.shift_rpm) }
   }
 }
 
 pub fn seek(seconds: F64) {
   if @mode == :revving { @mode = :silent }
   @time = seconds
-  @seek_count += 1
+  drive.restart()
 }
-
-pub fn change_plan(apply: pure fn(edit Plan)) { @saved_plan.change(apply) }
 
 pub fn press_pedal(percent: Percent) { @pedal = percent }
 
@@ -94,53 +79,28 @@ pub action blip() {
   await sleep(300ms)
 }
 
-task keep_recording {
-  restart on @unnamed, @plan, @recorder_tries
-
-  @recording = none
-
-  // If the speakers have yet to wake, there's nothing to blend from, so the drive starts afresh.
-  if @playing_since is some(since) and since == AudioClock.now() { seek(@time) }
-
-  // A slider that's being dragged shouldn't start a recording at every notch.
-  await sleep(120ms)
-  await load_recorder()
-  made = await make_recording()
-
-  // No other sound of a drive can begin during the blend's waits, since there's no recording yet.
-  await speaker.blend_into(made)
-  @recording = made
-}
-
-// An empty job tells a worker that's still loading from one that's at work.
-fn load_recorder() {
-  on_exit(() => @is_loading_recorder = false)
-  @is_loading_recorder = true
-  _ = await worker.run(() => true)
-}
-
-// It's of the engine and the plan as they are at the call, whatever changes during the wait.
-pub fn make_recording() -> Recording {
-  (engine, planned) = (@unnamed, @plan)
-  await worker.run(() => record(engine, planned)) else record(engine, planned)
-}
-
 // The car waits for the latest recording, and for the last sound to die away, before it sets off or
 // goes on from another place on the tape. After that, no change stops it.
 task drive {
   run while @mode == :driving
-  restart on @seek_count
 
   // This takes a moment, which may as well be spent during the fade.
-  if @recording is some(recording) { speaker.cue(recording) }
-  await until (@recording is not none and speaker.is_free) or @time >= end_time
-  if @time < end_time and @recording is some(recording) {
+  if recorder.latest is some(recording) { speaker.cue(recording) }
+  await until (recorder.latest is not none and speaker.is_free) or @time >= end_time
+  if @time < end_time and recorder.latest is some(recording) {
     speaker.cue(recording)
     await play_to_the_end()
   }
 
   @time = 0.0
   @mode = :silent
+}
+
+// If the speakers have yet to wake, there's nothing to blend from, so a change starts afresh.
+task start_afresh {
+  run while recorder.latest is none
+
+  if @playing_since is some(since) and since == AudioClock.now() { drive.restart() }
 }
 
 // The picture keeps time with what's reaching the ear.
@@ -196,7 +156,7 @@ task spin_flywheel {
     seconds = (now - last_frame) / 1000.0
     last_frame = now
     pressed: Percent = if blip.running { 100 } else { @pedal }
-    @standing_car = spin(@standing_car, pressed, @unnamed.gearbox.shift_rpm, seconds)
+    @standing_car = spin(@standing_car, pressed, workshop.unnamed.gearbox.shift_rpm, seconds)
     @seconds_revved += seconds
   }
 }
@@ -224,16 +184,16 @@ task keep_the_bench {
 
   on_exit(speaker.forget_bench)
   await speaker.replace_context_if_in_doubt()
-  var running = await speaker.cue_bench(Bench(@unnamed, @standing_car)) else {
+  var running = await speaker.cue_bench(Bench(workshop.unnamed, @standing_car)) else {
     toasts.show(why_not_live(), kind: :error)
     @mode = :silent
     return
   }
 
   loop {
-    (engine, standing) = (@unnamed, @standing_car)
+    (engine, standing) = (workshop.unnamed, @standing_car)
     await running.run((edit bench) => bench.follow(engine, standing))
-    await until @unnamed != engine or @standing_car != standing
+    await until workshop.unnamed != engine or @standing_car != standing
   }
 }
 

@@ -78,3 +78,9 @@ pub fn open_braking() -> BrowserTab {
   tab.type("From the road", "25")
   tab
 }
+
+pub fn open_steady() -> BrowserTab {
+  tab = open_tab("/")
+  tab.click("Steady")
+  tab
+}

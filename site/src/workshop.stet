@@ -16,6 +16,9 @@ pub live classic = Classic.all.first_where(classic => classic.engine() == @engin
 pub live can_undo = @history.can_undo()
 pub live can_redo = @history.can_redo()
 
+// What makes the sound follows this, so that a new name doesn't touch it.
+pub live unnamed = Engine { ..@engine, name: "" }
+
 pub fn load(next: Engine) {
   @last_control = none
   if next == @engine { return }

@@ -1,6 +1,7 @@
 // The buttons that make a sound. They stay in sight while someone works on the engine.
 import icons { Icon }
 import ../plan { Run }
+import ../planner
 import ../player
 import ../words
 import ../workshop
@@ -18,8 +19,8 @@ pub view Controls() {
     <div class="segmented runs" role="group" aria-label="The run">
       for run in Run.all {
         <button
-          aria-pressed={player.plan.run == run}
-          on.click={player.change_plan(it => it.run = run)}
+          aria-pressed={planner.plan.run == run}
+          on.click={planner.change(it => it.run = run)}
         >
           {run.label}
         </button>

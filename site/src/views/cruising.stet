@@ -2,15 +2,15 @@
 import ../cruise { Cruise }
 import ../gearbox { Gearbox, most_gears }
 import ../plan { GearNumber, Plan, Speed, highest_speed, lowest_speed }
-import ../player
+import ../planner
 import ../words
 import ../workshop
 import ./fields { Track }
 
 pub view Cruising() {
-  fn set_speed(speed: Speed) { player.change_plan(it => it.speed = speed) }
+  fn set_speed(speed: Speed) { planner.change(it => it.speed = speed) }
 
-  fn set_gear(gear: GearNumber?) { player.change_plan(it => it.gear = gear) }
+  fn set_gear(gear: GearNumber?) { planner.change(it => it.gear = gear) }
 
   <div class="cruising">
     // A finger can't find each of the slider's notches, so the speed can be typed too.
@@ -19,10 +19,10 @@ pub view Cruising() {
       <Track
         class="speed-slider"
         aria-label="Speed slider"
-        aria-valuetext="{player.plan.speed} km/h"
+        aria-valuetext="{planner.plan.speed} km/h"
         min={lowest_speed}
         max={highest_speed}
-        amount={player.plan.speed}
+        amount={planner.plan.speed}
         on.slide={set_speed(value)}
       />
       <input
@@ -30,19 +30,19 @@ pub view Cruising() {
         id="speed"
         min={lowest_speed}
         max={highest_speed}
-        value={player.plan.speed}
+        value={planner.plan.speed}
         on.change={set_speed(value)}
       />
       "km/h"
     </div>
     <div>
       <label for="gear">"Gear"</label>
-      <select id="gear" value={player.plan.gear} on.change={set_gear(value)}>
+      <select id="gear" value={planner.plan.gear} on.change={set_gear(value)}>
         <option value="">"Auto"</option>
         for number in 1..=most_gears { <option value="{number}">"{number}"</option> }
       </select>
     </div>
-    <p class="instead" role="status">{explanation(workshop.engine.gearbox, player.plan)}</p>
+    <p class="instead" role="status">{explanation(workshop.engine.gearbox, planner.plan)}</p>
   </div>
 }
 

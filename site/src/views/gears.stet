@@ -2,7 +2,7 @@
 import ../gearbox {
   Gearbox, highest_ratio, highest_rpm, lowest_ratio, lowest_shift_rpm, most_gears,
 }
-import ../player
+import ../planner
 import ../plot
 import ../words
 import ../workshop
@@ -16,7 +16,7 @@ const label_room = 14
 
 pub view Gears() {
   live gearbox = workshop.engine.gearbox
-  live gears_used = player.trip.gears_used()
+  live gears_used = planner.trip.gears_used()
 
   <div class="editor">
     <div>
@@ -56,7 +56,7 @@ pub view Gears() {
         />
       }
       <p class="hint">"A ratio is the engine's turns for each turn of the wheels."</p>
-      if player.plan.run == :flat_out and @gears_used.size < @gearbox.ratios.size {
+      if planner.plan.run == :flat_out and @gears_used.size < @gearbox.ratios.size {
         <p class="hint unreached">
           "The run ends before the driver gets to gear {@gears_used.size + 1}."
         </p>

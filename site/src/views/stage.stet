@@ -1,5 +1,6 @@
 // The trip as it happens.
 import ../plan { farthest_listener, nearest_listener }
+import ../planner
 import ../player
 import ../words
 import ../workshop
@@ -14,8 +15,8 @@ pub view Stage() {
         engine={workshop.engine}
         car={player.car}
         time={player.time + player.seconds_revved}
-        listener_along={player.trip.listener.along}
-        has_start_line={player.plan.run == :flat_out}
+        listener_along={planner.trip.listener.along}
+        has_start_line={planner.plan.run == :flat_out}
       />
       <Dashboard/>
     </div>
@@ -52,11 +53,11 @@ view Listener() {
     <div class="setback">
       <Slider
         label="From the road"
-        amount={player.plan.setback}
-        shown="{player.plan.setback} m"
+        amount={planner.plan.setback}
+        shown="{planner.plan.setback} m"
         low={nearest_listener}
         high={farthest_listener}
-        on.slide={player.change_plan(it => it.setback = value)}
+        on.slide={planner.change(it => it.setback = value)}
       />
     </div>
   </div>

@@ -1,7 +1,9 @@
 // The whole recording at a glance. Someone can move about in it, and save it.
 import icons { Icon }
+import ../planner
 import ../player
 import ../plot
+import ../recorder
 import ../recording { Recording, outline }
 import ../trip { Heard, Trip, end_time, passing_time, semitones }
 import ../wav
@@ -21,14 +23,14 @@ const margin = 16.0
 const scale_steps = [0.1, 0.2, 0.5, 1.0, 2.0, 3.0, 6.0, 12.0]
 
 pub view Tape() {
-  live heard = List.filled_by(points, at => player.trip.heard(time_of(at)))
-  live pitches = Pitches(player.trip, @heard)
-  live shift_times = player.trip.shift_times()
+  live heard = List.filled_by(points, at => planner.trip.heard(time_of(at)))
+  live pitches = Pitches(planner.trip, @heard)
+  live shift_times = planner.trip.shift_times()
 
   <section class="panel" aria-label="The recording">
     <header>
       <h2>"The recording"</h2>
-      <p class="summary">{summary(player.trip, @heard)}</p>
+      <p class="summary">{summary(planner.trip, @heard)}</p>
       <button on.click={save()}><Icon name={icons.download}/>"Save recording"</button>
     </header>
     <div class="scaled">
@@ -41,7 +43,7 @@ pub view Tape() {
           role="img"
           aria-label="The recording's loudness and pitch"
         >
-          if player.recording is some(recording) { <Loudness recording={recording}/> }
+          if recorder.latest is some(recording) { <Loudness recording={recording}/> }
           <Pitch pitches={@pitches}/>
         </svg>
         for at, time in @shift_times key at {
@@ -50,7 +52,7 @@ pub view Tape() {
         <div class="numbers">
           <GearNumbers
             times={@shift_times}
-            gears={player.trip.gears_used()}
+            gears={planner.trip.gears_used()}
             count={@shift_times.size}
           />
         </div>
@@ -182,17 +184,17 @@ view Playhead() {
   <span class="playhead" style.left="{percent(player.time)}%"></span>
 }
 
-// Just after a change, this makes its own recording. The player's would be dropped at the next.
+// Just after a change, this makes its own recording. The recorder's would be dropped at the next.
 action save() {
   overlap if running
 
   stem = words.file_stem(workshop.engine.name)
-  name = if player.plan.run == :flat_out {
+  name = if planner.plan.run == :flat_out {
     "{stem}.wav"
   } else {
-    "{stem}-{words.file_stem(player.plan.run.label)}-{words.speed(player.trip.car(0.0).speed)}.wav"
+    "{stem}-{words.file_stem(planner.plan.run.label)}-{words.speed(planner.trip.car(0.0).speed)}.wav"
   }
 
-  recording = player.recording else await player.make_recording()
+  recording = recorder.latest else await recorder.make()
   Files.download(Files.from_bytes(name, "audio/wav", wav.encode(recording)))
 }
