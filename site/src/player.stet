@@ -19,6 +19,7 @@ pub var time = 0.0
 
 // When the drive's sound was set going, by the audio clock. It's none if that isn't playing.
 var playing_since: F64? = none
+pub live is_playing = @playing_since is not none
 
 pub var pedal: Percent = 15
 pub var seconds_revved = 0.0
@@ -27,22 +28,6 @@ var standing_car = Car { rpm: 1 }
 // What the pictures and the readings show. A live engine's car stands still, whatever the run.
 pub live shown_trip = if @mode == :revving { planner.trip.standing() } else { planner.trip }
 pub live car = if @mode == :revving { @standing_car } else { planner.trip.car(@time) }
-
-// The recordings are made by a script that has to be loaded, and so is the live engine's sound.
-live is_loading = match @mode {
-  :silent => false
-  :driving => recorder.is_loading and @playing_since is none
-  :revving => not speaker.is_bench_ready
-}
-
-// How long the sound has been loading, or the audio has stood still with something to play.
-var stalled_for = 0s
-
-live has_sound_to_play =
-  @mode == :revving or recorder.latest is not none or @playing_since is not none
-
-pub var is_slow_to_load = false
-pub live is_waiting_for_audio = @stalled_for >= 3s
 
 // Starts a mode, or falls silent if it's already on.
 pub fn toggle(wanted: Mode) {
@@ -125,25 +110,6 @@ fn play_to_the_end() {
     }
 
     last_frame = now
-  }
-}
-
-task watch_the_audio {
-  run while @mode != :silent
-
-  on_exit(() => @stalled_for = 0s)
-  loop {
-    (started, clock, had_sound) = (Clock.monotonic(), AudioClock.now(), @has_sound_to_play)
-    was_loading = @is_loading
-    await sleep(100ms)
-    @is_slow_to_load = was_loading and @is_loading
-    if @is_slow_to_load {
-      @stalled_for += Clock.monotonic() - started
-    } else if AudioClock.now() != clock {
-      @stalled_for = 0s
-    } else if had_sound and @has_sound_to_play {
-      @stalled_for += Clock.monotonic() - started
-    }
   }
 }
 

@@ -84,3 +84,11 @@ pub fn open_steady() -> BrowserTab {
   tab.click("Steady")
   tab
 }
+
+// No recording is ready while a slider keeps moving.
+pub fn keep_changing(tab: BrowserTab) {
+  for meters in 11..21 {
+    tab.type("From the road", "{meters}")
+    wait(100ms)
+  }
+}

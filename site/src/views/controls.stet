@@ -3,6 +3,7 @@ import icons { Icon }
 import ../plan { Run }
 import ../planner
 import ../player
+import ../silence
 import ../words
 import ../workshop
 import ./fields { Slider }
@@ -48,14 +49,6 @@ pub view Controls() {
         {workshop.classic?.story else "Headphones will carry it from your left to your right."}
       </p>
     }
-    if player.is_waiting_for_audio {
-      <p class="alert warning waiting" role="alert">
-        if player.is_slow_to_load {
-          "The sound is waiting for part of the page to load."
-        } else {
-          "The sound is waiting for the browser or the speakers."
-        }
-      </p>
-    }
+    if silence.notice is some(notice) { <p class="alert warning waiting" role="alert">{notice}</p> }
   </div>
 }
