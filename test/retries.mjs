@@ -38,7 +38,7 @@ async function triesAgain(history) {
 
 // The recording is made by a script that has to load too. Stopping it halfway makes it load afresh.
 async function recorderHangs() {
-  const { press, says, sleep, until, untilRecorded } = await import("/support/controls.mjs");
+  const { press, says, until, untilRecorded } = await import("/support/controls.mjs");
   const { expectWaiting } = await import("/support/loading.mjs");
   const { devTools, setFault } = await import("/support/outside.mjs");
   const { isHeard } = await import("/support/speakers.mjs");
@@ -48,8 +48,15 @@ async function recorderHangs() {
   await devTools("Network.setCacheDisabled", { cacheDisabled: true });
   await untilRecorded();
   await setFault("hang");
+
+  // The worker is never given this job, so it can't finish before it's stopped.
+  let isAsked = false;
+  const { postMessage } = Worker.prototype;
+  Worker.prototype.postMessage = () => (isAsked = true);
   await press("V12");
-  await sleep(0.25);
+  await until("the worker is asked", () => isAsked);
+  Worker.prototype.postMessage = postMessage;
+
   await press("Steady");
   await expectWaiting("Drive past");
   await press("Pause");
