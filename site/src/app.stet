@@ -3,6 +3,7 @@ import widgets/shortcuts { Command }
 import widgets/toasts
 import widgets/tooltips
 import ./garage
+import ./live_engine
 import ./planner
 import ./player
 import ./speaker { AudioClock, BrowserAudioClock }
@@ -45,9 +46,9 @@ var keyboard = shortcuts.Listener()
 fn press(key: KeyEvent) {
   shortcut = @keyboard.press(key, commands) else return
   match shortcut {
-    :drive => if not key.repeat { player.toggle(:driving) }
-    :run_live => if not key.repeat { player.toggle(:revving) }
-    :blip => player.blip()
+    :drive => if not key.repeat { player.toggle_drive() }
+    :run_live => if not key.repeat { live_engine.toggle() }
+    :blip => live_engine.blip()
     :undo => workshop.step_back()
     :redo => workshop.step_forward()
   }

@@ -1,14 +1,9 @@
 // What's being heard.
 import widgets/toasts
-import ./bench { Bench, spin }
-import ./car { Car, idle_rpm }
-import ./engine { Percent }
 import ./pacing
-import ./planner
 import ./recorder
 import ./speaker { AudioClock }
 import ./trip { end_time }
-import ./workshop
 
 pub type Mode = silent | driving | revving
 
@@ -21,47 +16,33 @@ pub var time = 0.0
 var playing_since: F64? = none
 pub live is_playing = @playing_since is not none
 
-pub var pedal: Percent = 15
-pub var seconds_revved = 0.0
-var standing_car = Car { rpm: 1 }
-
-// What the pictures and the readings show. A live engine's car stands still, whatever the run.
-pub live shown_trip = if @mode == :revving { planner.trip.standing() } else { planner.trip }
-pub live car = if @mode == :revving { @standing_car } else { planner.trip.car(@time) }
-
-// Starts a mode, or falls silent if it's already on.
-pub fn toggle(wanted: Mode) {
+// Starts a mode, or falls silent if it's already on. It returns true if the mode has been started.
+pub fn toggle(wanted: Mode) -> Bool {
   if @mode == wanted {
-    @mode = :silent
-    return
+    stop()
+  } else if speaker.wake() {
+    @mode = wanted
+  } else {
+    toasts.show("This browser can't play sound.", kind: :error)
   }
 
-  if not speaker.wake() {
-    return toasts.show("This browser can't play sound.", kind: :error)
-  }
-
-  @mode = wanted
-  if wanted == :driving { recorder.retry_if_loading() }
-  if @time >= end_time { @time = 0.0 }
-  if wanted == :revving {
-    @time = 0.0
-    @standing_car = Car { rpm: idle_rpm(workshop.unnamed.gearbox.shift_rpm) }
-  }
+  @mode == wanted
 }
+
+pub fn stop() { @mode = :silent }
+
+pub fn toggle_drive() {
+  if not toggle(:driving) { return }
+  recorder.retry_if_loading()
+  if @time >= end_time { rewind() }
+}
+
+pub fn rewind() { @time = 0.0 }
 
 pub fn seek(seconds: F64) {
   if @mode == :revving { @mode = :silent }
   @time = seconds
   drive.restart()
-}
-
-pub fn press_pedal(percent: Percent) { @pedal = percent }
-
-// While this runs, the pedal is on the floor.
-pub action blip() {
-  restart if running
-
-  await sleep(300ms)
 }
 
 // The car waits for the latest recording, and for the last sound to die away, before it sets off or
@@ -110,64 +91,6 @@ fn play_to_the_end() {
     }
 
     last_frame = now
-  }
-}
-
-task spin_flywheel {
-  run while @mode == :revving
-
-  var last_frame = await Window.next_frame()
-  loop {
-    now = await Window.next_frame()
-    seconds = (now - last_frame) / 1000.0
-    last_frame = now
-    pressed: Percent = if blip.running { 100 } else { @pedal }
-    @standing_car = spin(@standing_car, pressed, workshop.unnamed.gearbox.shift_rpm, seconds)
-    @seconds_revved += seconds
-  }
-}
-
-task sound_the_bench {
-  run while @mode == :revving
-
-  await until speaker.is_bench_ready and speaker.is_free
-  on_exit(() => fade_the_bench())
-  speaker.play_bench()
-  await until @mode != :revving
-}
-
-action fade_the_bench() {
-  restart if running
-
-  speaker.hush()
-  await until speaker.is_free
-}
-
-// A bench stops dead when the task that keeps it ends, so this lasts until it has died away. Tasks
-// are stopped in order, so the fade has begun by the time that this one is checked.
-task keep_the_bench {
-  run while @mode == :revving or fade_the_bench.running
-
-  on_exit(speaker.forget_bench)
-  await speaker.replace_context_if_in_doubt()
-  var running = await speaker.cue_bench(Bench(workshop.unnamed, @standing_car)) else {
-    toasts.show(why_not_live(), kind: :error)
-    @mode = :silent
-    return
-  }
-
-  loop {
-    (engine, standing) = (workshop.unnamed, @standing_car)
-    await running.run((edit bench) => bench.follow(engine, standing))
-    await until workshop.unnamed != engine or @standing_car != standing
-  }
-}
-
-fn why_not_live() -> Str {
-  if speaker.lacks_https() {
-    "The engine can't run live here. That needs a page served by https."
-  } else {
-    "The live engine couldn't be loaded. Check your connection, and try again."
   }
 }
 

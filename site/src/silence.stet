@@ -1,4 +1,5 @@
 // Watches for a sound that has been asked for and isn't coming, and says why.
+import ./live_engine
 import ./player
 import ./recorder
 import ./speaker { AudioClock }
@@ -11,8 +12,8 @@ table Need        | is_loading: Bool | has_sound_to_play: Bool {
   speakers        | false            | true
 }
 
-live need: Need = if player.mode == :revving {
-  if speaker.is_bench_ready { :speakers } else { :bench_script }
+live need: Need = if live_engine.is_on {
+  if live_engine.is_loaded { :speakers } else { :bench_script }
 } else if player.is_playing or recorder.latest is not none {
   :speakers
 } else if recorder.is_loading {

@@ -38,7 +38,7 @@ data Playing {
 }
 
 // What's plugged in. Only once a sound has died away may the next begin.
-type Output = free | recording(Playing) | bench(fader: GainNode) | dying_away
+type Output = free | recording(Playing) | bench(fader: GainNode) | dying_away(is_bench: Bool)
 
 // The bench runs in a script that each context loads once. That can fail even after everyone has
 // stopped waiting, so a load is in doubt until it's seen to succeed.
@@ -49,9 +49,7 @@ var bench_script = BenchScript.untried
 var cued: Cued? = none
 var output = Output.free
 pub live is_free = @output is :free
-
-var cued_bench: AudioNode? = none
-pub live is_bench_ready = @cued_bench is not none
+pub live is_bench_plugged_in = @output is :bench(_) | :dying_away(true)
 
 // A browser allows sound only after a click or a key press, so call this in a handler. It returns
 // false if the browser has no sound.
@@ -220,7 +218,7 @@ fn blend_in_worker(leaving: Recording, coming: Recording, start: Size) -> Record
 }
 
 // A context that may have failed to load the bench's script would never try again, so this closes
-// it and makes a new one. Call it before `cue_bench`.
+// it and makes a new one. Call it before `load_bench`.
 pub fn replace_context_if_in_doubt() {
   if @bench_script != :in_doubt { return }
   await until @is_free
@@ -228,23 +226,17 @@ pub fn replace_context_if_in_doubt() {
   _ = wake()
 }
 
-// Makes a bench ready for `play_bench`. It lasts as long as the caller keeps the result, through
-// which it can be changed. It's none if the bench's script couldn't be loaded.
-pub fn cue_bench(bench: Bench) -> Kept<Bench>? {
+// Gives a bench's node, for `play_bench`, and the means to change it. It lasts as long as the
+// caller keeps that. It's none if the bench's script couldn't be loaded.
+pub fn load_bench(bench: Bench) -> (AudioNode, Kept<Bench>)? {
   if @bench_script == :untried { @bench_script = :in_doubt }
-  (node, kept) = try await sound.keep(try @audio, () => copy bench, Bench.fill)
+  loaded = try await sound.keep(try @audio, () => copy bench, Bench.fill)
   @bench_script = :loaded
-  @cued_bench = node
-  kept
+  loaded
 }
-
-pub fn forget_bench() { @cued_bench = none }
 
 // The speaker has to be free.
-pub fn play_bench() {
-  (some(context), some(node)) = (@audio, @cued_bench) else return
-  @output = :bench(plug_in(context, node))
-}
+pub fn play_bench(node: AudioNode) { @output = :bench(plug_in(@audio else return, node)) }
 
 // Fades out what's playing, and then unplugs it.
 pub action hush() {
@@ -254,10 +246,10 @@ pub action hush() {
   fader = match @output {
     :recording(playing) => playing.fader
     :bench(fader) => fader
-    :free | :dying_away => return
+    :free | :dying_away(_) => return
   }
 
-  @output = :dying_away
+  @output = :dying_away(is_bench: @output is :bench(_))
 
   // A fade-in that's still to come would bring the sound back.
   fader.gain.cancel_scheduled_values(context.current_time)

@@ -1,5 +1,6 @@
 // The buttons that make a sound. They stay in sight while someone works on the engine.
 import icons { Icon }
+import ../live_engine
 import ../plan { Run }
 import ../planner
 import ../player
@@ -10,7 +11,7 @@ import ./fields { Slider }
 
 pub view Controls() {
   <div class="controls">
-    <button class="primary" on.click={player.toggle(:driving)}>
+    <button class="primary" on.click={player.toggle_drive()}>
       if player.mode == :driving {
         <Icon name={icons.pause}/>"Pause"
       } else {
@@ -27,21 +28,21 @@ pub view Controls() {
         </button>
       }
     </div>
-    <button on.click={player.toggle(:revving)}>
+    <button on.click={live_engine.toggle()}>
       <Icon name={icons.power}/>
-      if player.mode == :revving { "Switch off" } else { "Run it live" }
+      if live_engine.is_on { "Switch off" } else { "Run it live" }
     </button>
-    if player.mode == :revving {
+    if live_engine.is_on {
       <div class="pedal">
         <Slider
           label="Pedal"
-          amount={player.pedal}
-          shown="{player.pedal}%"
+          amount={live_engine.pedal}
+          shown="{live_engine.pedal}%"
           low={0}
           high={100}
-          on.slide={player.press_pedal(value)}
+          on.slide={live_engine.press_pedal(value)}
         />
-        <button on.click={player.blip()}><Icon name={icons.zap}/>"Blip"</button>
+        <button on.click={live_engine.blip()}><Icon name={icons.zap}/>"Blip"</button>
       </div>
     } else {
       <p class="story wide-only">

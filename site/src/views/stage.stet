@@ -1,4 +1,5 @@
 // The trip as it happens.
+import ../live_engine
 import ../plan { farthest_listener, nearest_listener }
 import ../planner
 import ../player
@@ -8,13 +9,22 @@ import ./fields { Slider }
 import ./overhead { Overhead }
 import ./roadside { Roadside }
 
+// A live engine's car stands still, whatever the run.
+live shown_trip = if live_engine.is_on { planner.trip.standing() } else { planner.trip }
+
+live shown_car = if live_engine.is_on {
+  live_engine.standing_car
+} else {
+  planner.trip.car(player.time)
+}
+
 pub view Stage() {
   <section class="stage" aria-label="The road">
     <div class="scene">
       <Roadside
         engine={workshop.engine}
-        car={player.car}
-        time={player.time + player.seconds_revved}
+        car={@shown_car}
+        time={player.time + live_engine.seconds_revved}
         listener_along={planner.trip.listener.along}
         has_start_line={planner.plan.run == :flat_out}
       />
@@ -29,26 +39,26 @@ view Dashboard() {
     <div>
       <dt>"Engine"</dt>
       <dd class="revs">
-        "{player.car.rpm.with_commas()} rpm"
-        <span style.width="{player.car.rpm * 100 / workshop.engine.gearbox.shift_rpm}%"></span>
+        "{@shown_car.rpm.with_commas()} rpm"
+        <span style.width="{@shown_car.rpm * 100 / workshop.engine.gearbox.shift_rpm}%"></span>
       </dd>
     </div>
     <div>
-      <dt>"Gear"</dt><dd>"{player.car.gear + 1} of {workshop.engine.gearbox.ratios.size}"</dd>
+      <dt>"Gear"</dt><dd>"{@shown_car.gear + 1} of {workshop.engine.gearbox.ratios.size}"</dd>
     </div>
-    <div><dt>"Speed"</dt><dd>{words.kilometers_per_hour(player.car.speed)}</dd></div>
+    <div><dt>"Speed"</dt><dd>{words.kilometers_per_hour(@shown_car.speed)}</dd></div>
   </dl>
 }
 
 view Listener() {
-  live heard = player.shown_trip.heard(player.time)
+  live heard = @shown_trip.heard(player.time)
 
   <div class="listener">
     <dl class="readings hearing">
       <div><dt>"You hear it"</dt><dd>"{@heard.delay.to_fixed(2)} s late"</dd></div>
       <div><dt>"Shifted by"</dt><dd>"{words.signed(@heard.semitones())} semitones"</dd></div>
     </dl>
-    <Overhead trip={player.shown_trip} time={player.time}/>
+    <Overhead trip={@shown_trip} time={player.time}/>
     <p class="key"><span>"● where it is "</span><span>"○ where you hear it"</span></p>
     <div class="setback">
       <Slider
