@@ -2,10 +2,10 @@
 import widgets/shortcuts { Command }
 import widgets/toasts
 import widgets/tooltips
+import ./drive
 import ./garage
 import ./live_engine
 import ./planner
-import ./player
 import ./speaker { AudioClock, BrowserAudioClock }
 import ./views/controls { Controls }
 import ./views/cruising { Cruising }
@@ -46,7 +46,7 @@ var keyboard = shortcuts.Listener()
 fn press(key: KeyEvent) {
   shortcut = @keyboard.press(key, commands) else return
   match shortcut {
-    :drive => if not key.repeat { player.toggle_drive() }
+    :drive => if not key.repeat { drive.toggle() }
     :run_live => if not key.repeat { live_engine.toggle() }
     :blip => live_engine.blip()
     :undo => workshop.step_back()

@@ -3,6 +3,7 @@ import browser
 import widgets/toasts
 import ./bench { Bench, spin }
 import ./car { Car, idle_rpm }
+import ./drive
 import ./engine { Percent }
 import ./player
 import ./speaker
@@ -20,7 +21,7 @@ pub live is_loaded = @node is not none
 
 pub fn toggle() {
   if not player.toggle(:revving) { return }
-  player.rewind()
+  drive.rewind()
   @standing_car = Car { rpm: idle_rpm(workshop.engine.gearbox.shift_rpm) }
 }
 

@@ -1,4 +1,5 @@
 // Watches for a sound that has been asked for and isn't coming, and says why.
+import ./drive
 import ./live_engine
 import ./player
 import ./recorder
@@ -14,7 +15,7 @@ table Need        | is_loading: Bool | has_sound_to_play: Bool {
 
 live need: Need = if live_engine.is_on {
   if live_engine.is_loaded { :speakers } else { :bench_script }
-} else if player.is_playing or recorder.latest is not none {
+} else if drive.is_playing or recorder.latest is not none {
   :speakers
 } else if recorder.is_loading {
   :recorder_script

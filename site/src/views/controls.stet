@@ -1,9 +1,9 @@
 // The buttons that make a sound. They stay in sight while someone works on the engine.
 import icons { Icon }
+import ../drive
 import ../live_engine
 import ../plan { Run }
 import ../planner
-import ../player
 import ../silence
 import ../words
 import ../workshop
@@ -11,8 +11,8 @@ import ./fields { Slider }
 
 pub view Controls() {
   <div class="controls">
-    <button class="primary" on.click={player.toggle_drive()}>
-      if player.mode == :driving {
+    <button class="primary" on.click={drive.toggle()}>
+      if drive.is_on {
         <Icon name={icons.pause}/>"Pause"
       } else {
         <Icon name={icons.play}/>"Drive past"

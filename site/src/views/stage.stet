@@ -1,8 +1,8 @@
 // The trip as it happens.
+import ../drive
 import ../live_engine
 import ../plan { farthest_listener, nearest_listener }
 import ../planner
-import ../player
 import ../words
 import ../workshop
 import ./fields { Slider }
@@ -15,7 +15,7 @@ live shown_trip = if live_engine.is_on { planner.trip.standing() } else { planne
 live shown_car = if live_engine.is_on {
   live_engine.standing_car
 } else {
-  planner.trip.car(player.time)
+  planner.trip.car(drive.time)
 }
 
 pub view Stage() {
@@ -24,7 +24,7 @@ pub view Stage() {
       <Roadside
         engine={workshop.engine}
         car={@shown_car}
-        time={player.time + live_engine.seconds_revved}
+        time={drive.time + live_engine.seconds_revved}
         listener_along={planner.trip.listener.along}
         has_start_line={planner.plan.run == :flat_out}
       />
@@ -51,14 +51,14 @@ view Dashboard() {
 }
 
 view Listener() {
-  live heard = @shown_trip.heard(player.time)
+  live heard = @shown_trip.heard(drive.time)
 
   <div class="listener">
     <dl class="readings hearing">
       <div><dt>"You hear it"</dt><dd>"{@heard.delay.to_fixed(2)} s late"</dd></div>
       <div><dt>"Shifted by"</dt><dd>"{words.signed(@heard.semitones())} semitones"</dd></div>
     </dl>
-    <Overhead trip={@shown_trip} time={player.time}/>
+    <Overhead trip={@shown_trip} time={drive.time}/>
     <p class="key"><span>"● where it is "</span><span>"○ where you hear it"</span></p>
     <div class="setback">
       <Slider

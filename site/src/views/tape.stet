@@ -1,7 +1,7 @@
 // The whole recording at a glance. Someone can move about in it, and save it.
 import icons { Icon }
+import ../drive
 import ../planner
-import ../player
 import ../plot
 import ../recorder
 import ../recording { Recording, outline }
@@ -170,18 +170,18 @@ view Scale(pitches: Pitches) {
 
 // An unseen slider lies over the tape, so the pointer, a finger and the arrow keys all work.
 view Playhead() {
-  live tenths = (player.time * 10.0).round().to_int_clamped()
+  live tenths = (drive.time * 10.0).round().to_int_clamped()
 
   <Track
     class="unseen"
     aria-label="Time"
-    aria-valuetext="{player.time.to_fixed(1)} seconds"
+    aria-valuetext="{drive.time.to_fixed(1)} seconds"
     min="0"
     max={end_time * 10.0}
     amount={@tenths}
-    on.slide={player.seek(F64(value) / 10.0)}
+    on.slide={drive.seek(F64(value) / 10.0)}
   />
-  <span class="playhead" style.left="{percent(player.time)}%"></span>
+  <span class="playhead" style.left="{percent(drive.time)}%"></span>
 }
 
 // Just after a change, this makes its own recording. The recorder's would be dropped at the next.
