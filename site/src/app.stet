@@ -6,6 +6,7 @@ import ./drive
 import ./garage
 import ./live_engine
 import ./planner
+import ./sharing
 import ./speaker { AudioClock, BrowserAudioClock }
 import ./views/controls { Controls }
 import ./views/cruising { Cruising }
@@ -28,7 +29,7 @@ claim never uses workshop.load except [
   workshop.change,
   workshop.adjust,
   garage.choose,
-  garage.bring_in,
+  sharing.bring_in,
 ]
 
 type Shortcut = drive | run_live | blip | undo | redo

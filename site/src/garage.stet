@@ -1,12 +1,8 @@
-// The engines that someone has kept or left behind, and those that come and go by a link.
-import browser
-import router
+// The engines that someone has kept, and those that they've left behind.
 import storage
 import widgets/toasts
 import ./classics { Classic, is_dreamed_up }
 import ./engine { Engine }
-import ./link
-import ./plan { Plan }
 import ./planner
 import ./row { Row }
 import ./words
@@ -20,6 +16,7 @@ live saved = storage.slot(garage_key, "", from_text: found_text, to_text: same_t
 live saved_not_kept = storage.slot(not_kept_key, "", from_text: found_text, to_text: same_text)
 
 pub live parked = Row.read(@saved.value)
+pub live has_failed = @saved.has_failed
 pub live not_kept = Row.read(@saved_not_kept.value)
 
 fn found_text(text: Str) -> Text? { text }
@@ -88,51 +85,8 @@ pub fn choose(next: Engine) {
   workshop.load(next)
 }
 
+// Someone who tries one surprise after another would push their own work out of "Not kept", so a
+// choice leaves a surprise to Undo. A link can't do that (see `sharing.bring_in`).
 fn is_ready_made(engine: Engine) -> Bool {
   is_dreamed_up(engine) or Classic.all.any(classic => classic.engine() == engine)
-}
-
-pub action copy_link() {
-  skip if running
-
-  query = link.query(workshop.engine, planner.plan)
-  address = "{window.location.origin}{window.location.pathname}?{query}"
-  if await Clipboard.write(address) {
-    toasts.show("A link to this engine and its run has been copied.", kind: :success)
-  } else {
-    toasts.show("This browser wouldn't copy the link.", kind: :error)
-  }
-}
-
-// Undo can't be trusted with the engine that a link replaces, since its steps end with the tab, or
-// with the next link.
-fn bring_in(arriving: Engine, planned: Plan) {
-  current = workshop.engine
-  if current != arriving and workshop.classic is none and not @parked.has(current) {
-    title = words.title(current.name)
-    keep(current)
-    if @saved.has_failed {
-      return toasts.show(
-        "Your garage has no room for {title}, so the link wasn't opened.",
-        kind: :error,
-      )
-    }
-
-    toasts.show("{title} has been moved to your garage.")
-  }
-
-  workshop.load(arriving)
-  planner.change(it => it = planned)
-}
-
-task open_link {
-  if router.query("engine") is none and router.query("run") is none { return }
-  match (link.decode(router.query("engine") else ""), link.read_plan(name => router.query(name))) {
-    (some(engine), some(planned)) => bring_in(engine, planned)
-    (none, _) => toasts.show("That link's engine couldn't be read.", kind: :error)
-    (_, none) => toasts.show("That link's settings couldn't be read.", kind: :error)
-  }
-
-  // Otherwise a reload would bring the link's engine back, in place of any work on it.
-  router.replace("?")
 }

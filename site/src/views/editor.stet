@@ -3,6 +3,7 @@ import icons { Icon }
 import widgets/tabs
 import ../engine { Name, longest_name }
 import ../garage
+import ../sharing
 import ../workshop
 import ./cylinders { Cylinders }
 import ./gears { Gears }
@@ -86,6 +87,6 @@ view Keeping() {
       <Icon name={icons.warehouse}/>
       if @is_kept { "In your garage" } else { "Keep it" }
     </button>
-    <button on.click={garage.copy_link()}><Icon name={icons.link}/>"Copy link"</button>
+    <button on.click={sharing.copy_link()}><Icon name={icons.link}/>"Copy link"</button>
   </footer>
 }
