@@ -28,7 +28,7 @@ claim before speaker.fill_channel(_, _, samples, _) {
 claim never uses workshop.load except [
   workshop.change,
   workshop.adjust,
-  garage.choose,
+  garage.replace_engine,
   sharing.bring_in,
 ]
 

@@ -27,10 +27,9 @@ pub action copy_link() {
 // had again at the press of a button.
 fn bring_in(arriving: Engine, planned: Plan) {
   current = workshop.engine
-  if current != arriving and workshop.classic is none and not garage.parked.has(current) {
+  if current != arriving and workshop.classic is none and not garage.kept.has(current) {
     title = words.title(current.name)
-    garage.keep(current)
-    if garage.has_failed {
+    if not garage.keep(current) {
       return toasts.show(
         "Your garage has no room for {title}, so the link wasn't opened.",
         kind: :error,

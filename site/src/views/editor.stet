@@ -79,7 +79,7 @@ view Tools() {
 }
 
 view Keeping() {
-  live is_kept = garage.parked.has(workshop.engine)
+  live is_kept = garage.kept.has(workshop.engine)
 
   <footer>
     <p class="hint">"Run it live to hear each change as you make it."</p>

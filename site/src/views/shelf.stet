@@ -21,12 +21,12 @@ pub view Shelf() {
       <Icon name={icons.dices}/>"Surprise me"
     </button>
   </div>
-  if not garage.parked.is_empty() { <Garage/> }
+  if not garage.kept.is_empty() { <Garage/> }
   if not garage.not_kept.is_empty() { <NotKept/> }
 }
 
 view Garage() {
-  live engines = garage.parked.engines()
+  live engines = garage.kept.engines()
 
   <div class="shelf garage" role="group" aria-label="Your garage" tabindex="-1">
     <span class="muted">"Your garage"</span>
@@ -39,7 +39,7 @@ view Garage() {
         </button>
       </span>
     }
-    <Unreadable stored={garage.parked}/>
+    <Unreadable stored={garage.kept}/>
   </div>
 }
 
