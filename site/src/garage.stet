@@ -25,7 +25,12 @@ fn found_text(text: Str) -> Text? { text }
 fn same_text(text: Text) -> Text { text }
 
 // What a reload would find. A slot also shows the changes that it couldn't save.
-fn in_storage(key: Str) -> Row { Row.read(text_in_storage(key)) }
+fn in_storage(key: Str) -> Row {
+  text = text_in_storage(key)
+
+  // A large garage is slow to read, so the same text isn't read again.
+  if text == @kept_slot.value { @kept } else { Row.read(text) }
+}
 
 fn text_in_storage(key: Str) -> Text { Storage.get(:local, key) else "" }
 
