@@ -1,6 +1,32 @@
 import test_tabs { css, open_blank_tab, open_tab, wait }
+import ./visits { dashboard, in_garage }
 
 with test_tabs
+
+test "README.md's example runs as shown" {
+  set_time_limit(2m)
+  tab = open_tab("/")
+  tab.click("V-twin")
+  tab.type("Name", "Limping Three")
+  tab.click("Add a cylinder")
+  tab.type("Angle of cylinder 3", "450")
+  tab.press("enter")
+  expect tab.texts(css(".beats:first-of-type text")) == ["All", "315", "135", "270"]
+  tab.click("Pipes")
+  tab.type("Right tailpipe", "200")
+  tab.click("Steady")
+  expect dashboard(tab) == ["4,600 rpm", "4 of 5", "120 km/h"]
+  expect tab.has_text(css(".summary"), "the pitch falls 3.2 semitones.")
+  tab.click("Drive past")
+  tab.click("Save recording")
+  wait(2s)
+  tab.click("Save drawing")
+  wait(2s)
+  names = tab.downloads().map(file => file.name)
+  expect names == ["limping-three-steady-120.wav", "limping-three.svg"]
+  tab.click("Keep it")
+  expect in_garage(tab) == ["Limping Three"]
+}
 
 test "the car wears the engine that's chosen, even after a reload" {
   tab = open_tab("/")
