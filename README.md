@@ -49,18 +49,18 @@ Parts of the rules below are proved too, and each section says which. Everything
 - The safe level holds in a recording (level.stet), in a recording or a blend as it's handed to the browser (app.stet), and in the live engine (bench.stet). A pipe's echoes stay in range without being clipped (pipe.stet). The compiler lets only speaker.stet use Web Audio. It wouldn't stop an `<audio>` tag, and the page has none.
 - Each sample at the car is made at the driver's engine speed and throttle for that instant (recording.stet). The WAV holds just the recording's samples (wav.stet), and each channel is handed only its own side's (speaker.stet).
 
-**Only tested:** that each pulse is strong enough to hear and leaves the pipes just once, that the browser plays no louder than the sound was made, that the car is heard going from left to right, the echo, and the WAV's header.
+**Only tested:** that each pulse is strong enough to hear and leaves the pipes just once, that the browser plays no louder than the sound was made, that the car is heard going from left to right, the echo, and the WAV's header. Tests also keep a fingerprint of each classic's recording (recording.tests).
 
 ### The runs
 
 Each run lasts 13 seconds. In all three, the engine stays between idle and its shift speed, and the car never goes backward.
 
-- **Flat out** pulls away from a start line, and is the only run that shifts up. It does so one gear at a time, as soon as it may, except in the 0.12 s that the last shift takes. The gears decide how fast it passes. The slowest goes by at 15 km/h, and its pitch falls by less than half a semitone.
+- **Flat out** pulls away from a start line, and is the only run that shifts up. It takes one gear at a time, and never puts off a shift that's due, except for the 0.12 s that the last one takes. The gears decide how fast it passes. The slowest goes by at 15 km/h, and its pitch falls by less than half a semitone.
 - **Steady** holds one speed, from 20 to 350 km/h, in one gear and at one engine speed, so the pitch falls only by the travel delay. The car was moving before the recording began, so it's heard from the start.
 - **Braking** is Steady until 8 s, and then loses 25 km/h each second. The driver changes down by one gear just when the lower gear would be at 90% of the shift speed or less, and half a second has passed since the last change began. A change takes 0.12 s, and the throttle is shut but for its blip. A car that has stopped idles in the gear that it had got to.
-- Auto is the lowest gear that keeps the engine under its shift speed, or else top gear. A lower gear gives way to Auto's, one that the engine lacks to top gear, and too high a speed to top gear's top speed. The page then says what's used and why, and your settings stay. The engine turns at the wheels' speed to the nearest rpm, or idles if that would be below idle.
+- In Steady and Braking, Auto is the lowest gear that keeps the engine under its shift speed, or else top gear. A lower gear gives way to Auto's, one that the engine lacks to top gear, and too high a speed to top gear's top speed. The page then says what's used and why, and your settings stay. Outside a gear change, the engine turns at the wheels' speed to the nearest rpm, or idles if that would be below idle.
 
-**Proved:** the engine's limits and Steady's engine speed at every instant, even before the recording (trip.stet). The gear changes, the gear and speed that are used, the road speed in Steady and Braking, and never going backward are proved at every step of 0.01 s (driver.stet, cruise.stet, trip.stet). So is the throttle's being steady in Steady, and shut under braking. Between two steps, the engine speed lies between theirs (car.stet). A higher gear always has a smaller ratio (gearbox.stet).
+**Proved:** the engine's limits and Steady's engine speed at every instant, even before the recording (trip.stet). The gear changes, the gear and speed that are used, the road speed in Steady and Braking, and never going backward are proved at every step of 0.01 s (driver.stet, cruise.stet, trip.stet). So are Steady's fixed throttle and Braking's blips. Between two steps, the engine speed lies between theirs (car.stet). A higher gear always has a smaller ratio (gearbox.stet).
 
 **Only tested:** what the idle speed is, that Flat out gathers enough speed to shift and its wheels then match its engine, how the revs rise in a blip, how far the car goes, and the exact values between steps and before the recording.
 
